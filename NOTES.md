@@ -1,0 +1,19 @@
+# Notes
+
+## Open questions
+- The old code prices a postal code in an unknown zone as if it were on the mainland. The spec asks
+  both for the old prices and for an unknown zone to stop the quote. Stopping wins, and `compare`
+  lists those postal codes without counting them as changed prices.
+- The spec doesn't say when two rules conflict. Here they do if they're for the same surcharge, fit
+  the same parcel and have different prices. If their prices agree, the parcel pays once.
+- The spec doesn't say what a gap does to a quote. Here it stops it, so a parcel is only free of a
+  surcharge if a rule says 0.00.
+
+## Rules that must always hold
+1. Nobody pays the same surcharge twice.
+2. Every charge comes from a rule that fits my parcel, and the total is just those charges.
+3. An unknown zone, two conflicting rules or a gap stops the quote, and I'm told why. Nothing else
+   in a readable table does.
+4. The supplied table gives the old prices, to the cent.
+5. If my edit changes a price, I'm shown a parcel with both totals.
+6. If the check finds nothing, the table can price every parcel. What it does find is real.
