@@ -1,0 +1,15 @@
+// The way in to the old module, legacy/depot.py. legacy.py answers the port.
+import glue
+import ./money { Price }
+import ./parcels { Parcel, Postcode }
+
+// What the old code charges one parcel, by surcharge. It leaves out those that cost nothing.
+pub data Invoice { lines: Map<Text, Price> }
+
+pub port Legacy {
+  // Nothing has checked this answer yet.
+  zone_for(postcode: Postcode) readonly -> Text? fails glue.LibraryError
+
+  invoices(postcode: Postcode, parcels: [Parcel]) readonly -> List<Invoice> fails glue.LibraryError
+    guarded claim if succeeds { result.size == parcels.size }
+}
