@@ -1,0 +1,36 @@
+// The zones that the table can name, and the check on what the old lookup returns.
+import ./legacy { Legacy }
+import ./parcels { Postcode }
+
+pub table Zone | old_name: Str {
+  local        | "LOCAL"
+  mainland     | "MAINLAND"
+  remote       | "REMOTE"
+  island       | "ISLAND"
+}
+
+// `answer` is what the old lookup returned.
+pub data UnknownZone { answer: Text? }
+
+pub UnknownZone is Shown {
+  fn text(self) -> Text {
+    name = @answer else return "the old lookup gives no zone"
+    "the old lookup gives the unknown zone \"{name}\""
+  }
+}
+
+pub fn look_up(postcode: Postcode) -> Zone {
+  // A zone is never guessed, and a known one is never refused.
+  claim if succeeds {
+    any Legacy.zone_for(asked) returned answer { asked == postcode and answer == result.old_name }
+  }
+
+  claim if fails UnknownZone(_) {
+    every Legacy.zone_for(_) returned answer {
+      every zone: Zone { answer != zone.old_name }
+    }
+  }
+
+  answer = Legacy.zone_for(postcode)
+  Zone.all.first_where(zone => answer == zone.old_name) else fail UnknownZone { answer }
+}
