@@ -1,0 +1,77 @@
+// Sets of parcels. A rule's conditions are a region, and so is a gap or a conflict between rules.
+import ./parcels { Parcel, max_grams, max_side_cm, max_size_cm }
+import ./zones { Zone }
+
+// All that a price can depend on.
+pub data Shipment { zone: Zone, parcel: Parcel }
+
+// Includes `from`, and stops short of `until`.
+pub data Span { from: Int, until: Int }
+
+pub table Measure | limits: Span {
+  weight          | Span { from: 1, until: max_grams + 1 }
+  length          | Span { from: 1, until: max_side_cm + 1 }
+  size            | Span { from: 3, until: max_size_cm + 1 }
+}
+
+pub data Region {
+  zones: List<Zone> = [:local, :mainland, :remote, :island],
+  weight: Span = Measure.weight.limits,
+  length: Span = Measure.length.limits,
+  size: Span = Measure.size.limits,
+}
+
+fn Span.has(self, value: Int) -> Bool { @from <= value < @until }
+
+pub fn Span.overlap(self, other: Span) -> Span {
+  Span { from: max(@from, other.from), until: min(@until, other.until) }
+}
+
+pub fn Region.has(self, shipment: Shipment) -> Bool {
+  claim result == is_inside(shipment, self)
+
+  parcel = shipment.parcel
+  @zones.has(shipment.zone)
+    and @weight.has(parcel.grams)
+    and @length.has(parcel.length())
+    and @size.has(parcel.size())
+}
+
+// What it means to be in a region, in terms of the three sides.
+pub spec fn is_inside(shipment: Shipment, region: Region) -> Bool {
+  p = shipment.parcel
+  region.zones.has(shipment.zone)
+    and region.weight.from <= p.grams < region.weight.until
+    and (p.a >= region.length.from or p.b >= region.length.from or p.c >= region.length.from)
+    and p.a < region.length.until
+    and p.b < region.length.until
+    and p.c < region.length.until
+    and region.size.from <= p.a + p.b + p.c < region.size.until
+}
+
+// Returns the region's smallest parcel. There may be none even though every span has room, since
+// no parcel is 200 cm long with a size of 100 cm.
+pub fn Region.example(self) -> Shipment? {
+  claim if result is some(found) { is_inside(found, self) }
+  claim if result is none {
+    every shipment: Shipment { not is_inside(shipment, self) }
+  }
+
+  zone = try @zones.first()
+  parcel = try Parcel.at_least(@weight.from, @length.from, @size.from)
+  shipment = Shipment { zone, parcel }
+  if @has(shipment) { shipment } else { none }
+}
+
+pub fn Region.overlap(self, other: Region) -> Region {
+  claim every shipment: Shipment {
+    is_inside(shipment, result) == (is_inside(shipment, self) and is_inside(shipment, other))
+  }
+
+  Region {
+    zones: @zones.filter(zone => other.zones.has(zone)),
+    weight: @weight.overlap(other.weight),
+    length: @length.overlap(other.length),
+    size: @size.overlap(other.size),
+  }
+}
