@@ -1,0 +1,89 @@
+// Prices a parcel by the table's rules. Their order never changes a price.
+import ./money { Money, Price }
+import ./regions { Region, Shipment, is_inside }
+
+// One row of the table. `row` is the number that a spreadsheet shows beside it.
+pub data Rule { name: Text, row: Int, surcharge: Text, region: Region, price: Price, reason: Text }
+
+// Why the table can't price a parcel.
+pub type Stop = gap(surcharge: Text) | conflict(Rule, Rule)
+
+// Each charge is the rule behind it.
+pub type Quote { pub readonly charges: List<Rule> }
+  // Nobody pays the same surcharge twice.
+  claim every i in 0..@charges.size {
+    every j in 0..i { @charges[i].surcharge != @charges[j].surcharge }
+  }
+
+pub spec fn is_gap(rules: [Rule], surcharge: Str, shipment: Shipment) -> Bool {
+  every rule in rules {
+    rule.surcharge != surcharge or not is_inside(shipment, rule.region)
+  }
+}
+
+pub spec fn is_conflict(first: Rule, second: Rule, shipment: Shipment) -> Bool {
+  first.surcharge == second.surcharge
+    and first.price != second.price
+    and is_inside(shipment, first.region)
+    and is_inside(shipment, second.region)
+}
+
+pub fn quote(rules: [Rule], shipment: Shipment) -> Quote {
+  // Every charge is a rule of the table that fits the parcel, and no surcharge is left out.
+  claim if succeeds {
+    every charge in result.charges { rules.has(charge) and is_inside(shipment, charge.region) }
+  }
+
+  claim if succeeds {
+    every rule in rules {
+      any charge in result.charges { charge.surcharge == rule.surcharge }
+    }
+  }
+
+  // A conflict is never settled by picking a winner.
+  claim if succeeds {
+    every first in rules {
+      every second in rules { not is_conflict(first, second, shipment) }
+    }
+  }
+
+  // The reason for stopping is true.
+  claim if fails Stop.conflict(first, second) {
+    rules.has(first) and rules.has(second) and is_conflict(first, second, shipment)
+  }
+
+  claim if fails Stop.gap(surcharge) {
+    rules.any(rule => rule.surcharge == surcharge) and is_gap(rules, surcharge, shipment)
+  }
+
+  var charges = List<Rule>()
+  for at, rule in rules {
+    invariant every seen in rules[..at] {
+      if is_inside(shipment, seen.region) {
+        any charge in charges {
+          charge.surcharge == seen.surcharge and charge.price == seen.price
+        }
+      }
+    }
+
+    if not rule.region.has(shipment) { continue }
+    match charges.first_where(charge => charge.surcharge == rule.surcharge) {
+      none => charges.push(rule)
+      some(earlier) => if earlier.price != rule.price { fail Stop.conflict(earlier, rule) }
+    }
+  }
+
+  for rule in rules {
+    if not charges.any(charge => charge.surcharge == rule.surcharge) {
+      fail Stop.gap(rule.surcharge)
+    }
+  }
+
+  Quote { charges }
+}
+
+pub fn Quote.total(self) -> Money {
+  claim result.units == @charges.sum(charge => charge.price.units)
+
+  @charges.sum(charge => charge.price)
+}
