@@ -27,6 +27,14 @@ pub fn Span.overlap(self, other: Span) -> Span {
   Span { from: max(@from, other.from), until: min(@until, other.until) }
 }
 
+pub fn Region.span(self, measure: Measure) -> Span {
+  match measure {
+    :weight => @weight
+    :length => @length
+    :size => @size
+  }
+}
+
 pub fn Region.has(self, shipment: Shipment) -> Bool {
   claim result == is_inside(shipment, self)
 
