@@ -1,0 +1,15 @@
+// Tables that several modules' tests use.
+
+const supplied_bytes: [u8] = embed "../tariff.csv"
+
+pub const header = "rule,surcharge,zones,weight_kg,length_cm,size_cm,price,reason\n"
+
+pub fn supplied() -> Text {
+  supplied_bytes.utf8() else panic("the supplied table is UTF-8")
+}
+
+// Returns the supplied table after a clerk's edit.
+pub fn edited(before: Str, after: Str) -> Text {
+  if not supplied().contains(before) { panic("the table doesn't have the text to edit") }
+  supplied().replace(before, after)
+}

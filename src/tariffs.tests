@@ -1,0 +1,109 @@
+import ./legacy { Legacy }
+import ./parcels { Parcel, Postcode }
+import ./regions { Shipment }
+import ./samples { header, supplied }
+import ./quotes
+import ./zones
+
+fn problem(text: Str) -> Text {
+  _ = parse(text) catch e { return e.problem }
+  "none"
+}
+
+test "a row becomes a rule" {
+  region = Region {
+    zones: [:remote],
+    weight: Span { from: 2001, until: 70_001 },
+    length: Span { from: 1, until: 61 },
+    size: Span { from: 9, until: 811 },
+  }
+
+  expect parse(header + "A,area,remote,over 2,up to 60,from 9,3.5,\"Far, far away\"")
+    == [Rule { name: "A", row: 2, surcharge: "area", region, price: 3.50, reason: "Far, far away" }]
+}
+
+test "a spreadsheet's marks, empty rows and order of columns are accepted" {
+  text = "\u{feff}Price,Rule,surcharge,zones,weight_kg,length_cm,size_cm,reason\r\n"
+    + ",,,,,,,\r\n\r\n 2 ,F,fuel,any,any,any,any,\r\n"
+  expect parse(text)
+    == [Rule { name: "F", row: 4, surcharge: "fuel", region: Region {}, price: 2.00, reason: "" }]
+}
+
+test "a surcharge isn't paid twice for being spelled two ways" (shipment: Shipment) {
+  rules = parse(header + "A,Fuel levy,any,any,any,any,1,\nB, FUEL  levy\u{a0},any,any,any,any,1,")
+  expect quotes.quote(rules, shipment).total() == 1.00
+}
+
+test "a mistake is reported with its place" {
+  expect problem(header + "A,fuel,any,any,any,any,1,\na,fuel,any,any,any,any,1,")
+    == "row 3, rule: row 2 already has the name \"a\""
+  expect problem(header + "A, ,any,any,any,any,1,") == "row 2, surcharge: it needs a name"
+  expect problem(header + "A,fuel,moon,any,any,any,1,").starts_with("row 2, zones: ")
+  expect problem(header + "A,fuel,any,any,,any,1,").starts_with("row 2, length_cm: ")
+  expect problem(header + "A,fuel,any,any,any,any,{each("", "-1", "1.005", "1000000001")},")
+    .starts_with("row 2, price: ")
+}
+
+test "a rule that could never apply is refused" {
+  conditions = each("over 30 under 20,any,any", "over 70,any,any", "any,from 200,up to 201")
+  expect problem(header + "A,fuel,any,{conditions},1,")
+    == "row 2: no parcel can meet all its conditions"
+}
+
+test "a table with the wrong shape is refused" {
+  expect problem(header) == "the table has no rules"
+  expect problem(each("", "rule,price\n", "color," + header)).starts_with("the first row has to")
+  expect problem(header + "A,fuel,any,any,any,any,4,50,").contains("line 2")
+}
+
+test "a damaged table is read or refused, without a panic" (position: u16, new_byte: u8?) {
+  var bytes = supplied().into_bytes()
+  at = Int(position) % bytes.size
+  if new_byte is some(byte) { bytes[at] = byte } else { bytes.truncate(at) }
+  _ = problem(bytes.utf8_lossy())
+}
+
+// Each charge has to match, and not only the total.
+fn expect_old_prices(postcode: Postcode, batch: [Parcel]) {
+  rules = parse(supplied())
+  zone = zones.look_up(postcode)
+  for at, invoice in Legacy.invoices(postcode, batch) {
+    charges = quotes.quote(rules, Shipment { zone, parcel: batch[at] }).charges
+    paid = charges.filter(charge => charge.price != 0)
+    expect Map.of(paid, charge => (charge.surcharge, charge.price)) == invoice.lines
+  }
+}
+
+const one_in_each_zone: List<Postcode> = ["1000", "3000", "7000", "8000"]
+
+test "the supplied table gives the old prices for any parcel" (batch: List<Parcel>) {
+  for postcode in one_in_each_zone { expect_old_prices(postcode, batch) }
+}
+
+test "the supplied table gives the old prices at every postal code that has a known zone" {
+  batch = [500, 25_000].map(grams => Parcel { grams, a: 10, b: 130, c: 20 })
+  for number in 1000..9900 { expect_old_prices("{number}", batch) }
+}
+
+test "the supplied table gives the old prices at every gram" {
+  set_time_limit(120s)
+  var batch = List<Parcel>()
+  for grams in 1..=70_000 {
+    for length in [60, 121] { batch.push(Parcel { grams, a: 20, b: 10, c: length }) }
+  }
+
+  expect_old_prices(one_in_each_zone[each(0..4)], batch)
+}
+
+test "the supplied table gives the old prices at every length and size" {
+  set_time_limit(120s)
+  grams = each(2000, 21_000, 31_500)
+  var batch = List<Parcel>()
+  for a in 1..=270 {
+    for rest in 2..=2 * a {
+      batch.push(Parcel { grams, a, b: rest / 2, c: rest - rest / 2 })
+    }
+  }
+
+  expect_old_prices(one_in_each_zone[each(0..4)], batch)
+}
