@@ -1,0 +1,42 @@
+// Words the program's answers for a person to read.
+import printf
+import unicode
+import ./conditions { describe, number_text }
+import ./parcels { Parcel, Postcode }
+import ./quotes { Quote, Rule, Stop }
+import ./regions { Shipment }
+
+// The table's own text may have line breaks or terminal escapes in it.
+fn line(text: Str) -> Text { printf.replace_control_chars(text) + "\n" }
+
+fn parcel_text(parcel: Parcel) -> Text {
+  "{number_text(:weight, parcel.grams)} kg, {parcel.a}x{parcel.b}x{parcel.c} cm"
+}
+
+fn addressed(postcode: Postcode, shipment: Shipment) -> Text {
+  "{parcel_text(shipment.parcel)} to {postcode} ({shipment.zone.name})"
+}
+
+fn cited(rule: Rule) -> Text { "{rule.name} (row {rule.row})" }
+
+pub fn quote(postcode: Postcode, shipment: Shipment, priced: Quote) -> Text {
+  var rows = priced.charges.map(rule => charge_row(rule))
+  rows.push(["total", "{priced.total()}"])
+
+  parcel = shipment.parcel
+  line("{addressed(postcode, shipment)}: length {parcel.length()} cm, size {parcel.size()} cm")
+    + unicode.format_table(rows, [:left, :right])
+}
+
+fn charge_row(rule: Rule) -> List<Text> {
+  why = "{rule.reason} [{describe(rule.region)}]"
+  [rule.surcharge, "{rule.price}", cited(rule), why.trim()]
+}
+
+pub fn stop_reason(stop: Stop) -> Text {
+  match stop {
+    :gap(surcharge) => "no rule for the {surcharge} surcharge fits"
+    :conflict(first, second) => "two rules for the {first.surcharge} surcharge conflict: "
+      + "{cited(first)} charges {first.price}, and {cited(second)} charges {second.price}"
+  }
+}
