@@ -3,6 +3,7 @@ import cli
 import glue
 import io
 import system
+import ./audit
 import ./conditions { Kilograms }
 import ./parcels { Parcel, Postcode, Side }
 import ./quotes { Rule }
@@ -14,6 +15,7 @@ import ./zones
 // Prices parcel surcharges from a decision table, a CSV file such as tariff.csv.
 type Command =
   | quote(table: cli.File, Request)  // price a parcel, and show the rule behind each charge
+  | check(table: cli.File)           // find the table's gaps and conflicts
 
 data Request {
   postcode: Postcode,  // the postal code, such as 8100
@@ -49,6 +51,7 @@ fn read_side(text: Str) -> Side? { Side.of(try text.to_int()) }
 table Exit  | code: u8 {
   ok        | 0
   stopped   | 1
+  found     | 1
   bad_input | 2
   broken    | 3
 }
@@ -92,9 +95,16 @@ fn quote(rules: [Rule], request: Request) -> Exit {
   :ok
 }
 
+fn check(rules: [Rule]) -> Exit {
+  found = audit.flaws(rules)
+  print(reports.flaws(found))
+  if found.is_empty() { :ok } else { :found }
+}
+
 fn run(command: Command) -> Exit {
   match command {
     :quote(file, request) => quote(read_table(file), request)
+    :check(file) => check(read_table(file))
   }
 }
 

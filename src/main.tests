@@ -101,3 +101,19 @@ test "an error in the old code is reported as that" with scenarios {
   Legacy.zone_for.answer_next(glue.LibraryError { message: "KeyError" })
   expect_run(supplied(), heavy_parcel, refused(3, "the old code failed: KeyError"))
 }
+
+test "check passes the supplied table" with scenarios {
+  expect_run(supplied(), "check t.csv", printed(0, "No gaps or conflicts."))
+}
+
+test "check shows where each flaw is, with a parcel" with scenarios {
+  expect_run(edited("31.5 up to 50", "32 up to 55"), "check t.csv", printed(1, """
+    Gap: no rule for the weight surcharge fits
+      where: weight from 31.5 under 32 kg
+      example: 31.5 kg, 1x1x1 cm, zone local
+    Conflict: two rules for the weight surcharge conflict: W4 (row 5) charges 12.00, and W5 (row 6) charges 25.00
+      where: weight over 50 up to 55 kg
+      example: 50.001 kg, 1x1x1 cm, zone local
+    1 gap and 1 conflict.
+    """))
+}

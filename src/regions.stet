@@ -83,3 +83,55 @@ pub fn Region.overlap(self, other: Region) -> Region {
     size: @size.overlap(other.size),
   }
 }
+
+fn Span.before(self, other: Span) -> Span { Span { from: @from, until: min(@until, other.from) } }
+
+fn Span.after(self, other: Span) -> Span { Span { from: max(@from, other.until), until: @until } }
+
+pub spec fn is_in_any(shipment: Shipment, regions: [Region]) -> Bool {
+  any region in regions { is_inside(shipment, region) }
+}
+
+// Returns what's left when `other` is cut out, as pieces that each have a parcel in them.
+pub fn Region.without(self, other: Region) -> List<Region> {
+  claim every shipment: Shipment {
+    is_in_any(shipment, result) == (is_inside(shipment, self) and not is_inside(shipment, other))
+  }
+
+  both = @overlap(other)
+
+  // Cutting by a region that doesn't touch this one would only split a gap into more pieces.
+  pieces: List<Region> = if both.example() is none {
+    [self]
+  } else {
+    [
+      Region { ..self, weight: @weight.before(other.weight) },
+      Region { ..self, weight: @weight.after(other.weight) },
+      Region { ..self, weight: both.weight, length: @length.before(other.length) },
+      Region { ..self, weight: both.weight, length: @length.after(other.length) },
+      Region { ..both, zones: @zones, size: @size.before(other.size) },
+      Region { ..both, zones: @zones, size: @size.after(other.size) },
+      Region { ..both, zones: @zones.filter(zone => not other.zones.has(zone)) },
+    ]
+  }
+
+  pieces.filter(piece => piece.example() is not none)
+}
+
+fn Span.around(self, other: Span) -> Span {
+  Span { from: min(@from, other.from), until: max(@until, other.until) }
+}
+
+// Returns the smallest region that holds both. It may hold other parcels too.
+pub fn Region.around(self, other: Region) -> Region {
+  claim every shipment: Shipment {
+    if is_inside(shipment, self) or is_inside(shipment, other) { is_inside(shipment, result) }
+  }
+
+  Region {
+    zones: Zone.all.filter(zone => @zones.has(zone) or other.zones.has(zone)),
+    weight: @weight.around(other.weight),
+    length: @length.around(other.length),
+    size: @size.around(other.size),
+  }
+}

@@ -1,6 +1,7 @@
 // Words the program's answers for a person to read.
 import printf
 import unicode
+import ./audit { Flaw }
 import ./conditions { describe, number_text }
 import ./parcels { Parcel, Postcode }
 import ./quotes { Quote, Rule, Stop }
@@ -39,4 +40,23 @@ pub fn stop_reason(stop: Stop) -> Text {
     :conflict(first, second) => "two rules for the {first.surcharge} surcharge conflict: "
       + "{cited(first)} charges {first.price}, and {cited(second)} charges {second.price}"
   }
+}
+
+pub fn flaws(found: [Flaw]) -> Text {
+  if found.is_empty() { return line("No gaps or conflicts.") }
+
+  var report = ""
+  for flaw in found {
+    example = flaw.region.example() else panic("a flaw has a parcel in it")
+    report += line(
+      "{if flaw.stop is :gap(_) { "Gap" } else { "Conflict" }}: {stop_reason(flaw.stop)}"
+    )
+    report += line("  where: {describe(flaw.region)}")
+    report += line("  example: {parcel_text(example.parcel)}, zone {example.zone.name}")
+  }
+
+  gaps = found.count(flaw => flaw.stop is :gap(_))
+  conflicts = found.size - gaps
+  report
+    + line("{gaps.with_noun("gap", "gaps")} and {conflicts.with_noun("conflict", "conflicts")}.")
 }

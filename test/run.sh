@@ -26,6 +26,9 @@ expect_text out 'total   18.54'
 expect_exit 1 "$PROGRAM" quote tariff.csv --to 9900 --kg 1 --cm 30x20x10
 expect_text err 'unknown zone "FIELDPOST"'
 
+expect_exit 0 "$PROGRAM" check tariff.csv
+expect_text out 'No gaps or conflicts.'
+
 expect_exit 2 "$PROGRAM" quote missing.csv --to 8100 --kg 1 --cm 30x20x10
 expect_text err 'no such file or folder'
 

@@ -1,0 +1,153 @@
+// Finds the gaps and conflicts in a table. It works on whole regions, and doesn't sample parcels.
+import ./quotes { Rule, Stop, is_conflict, is_gap }
+import ./regions { Region, Shipment, is_in_any, is_inside }
+
+// The table can't price any parcel in the region.
+pub data Flaw { stop: Stop, region: Region }
+
+fn cut_out(pieces: [Region], cut: Region) -> List<Region> {
+  claim every shipment: Shipment {
+    is_in_any(shipment, result) == (is_in_any(shipment, pieces) and not is_inside(shipment, cut))
+  }
+
+  pieces.flat_map(piece => piece.without(cut))
+}
+
+// Returns the two as one region, if that takes in no other parcel.
+fn joined(first: Region, second: Region) -> Region? {
+  claim if result is some(both) {
+    every shipment: Shipment {
+      is_inside(shipment, both) == (is_inside(shipment, first) or is_inside(shipment, second))
+    }
+  }
+
+  both = first.around(second)
+  if cut_out(both.without(first), second).is_empty() { both } else { none }
+}
+
+// Cutting leaves a gap in several pieces, where a clerk would see one missing row.
+fn merged(pieces: [Region]) -> List<Region> {
+  claim every shipment: Shipment { is_in_any(shipment, result) == is_in_any(shipment, pieces) }
+
+  var wholes = List<Region>()
+  for at, piece in pieces {
+    invariant every shipment: Shipment {
+      is_in_any(shipment, wholes) == is_in_any(shipment, pieces[..at])
+    }
+
+    wholes = with_piece(wholes, piece)
+  }
+
+  wholes
+}
+
+fn with_piece(wholes: [Region], piece: Region) -> List<Region> {
+  claim every shipment: Shipment {
+    is_in_any(shipment, result) == (is_in_any(shipment, wholes) or is_inside(shipment, piece))
+  }
+
+  for at, whole in wholes {
+    if joined(whole, piece) is some(both) {
+      return with_piece(wholes[..at] + wholes[at + 1..], both)
+    }
+  }
+
+  wholes + [piece]
+}
+
+fn gaps(rules: [Rule], surcharge: Str) -> List<Region> {
+  // A parcel is in a reported gap exactly when no rule for the surcharge fits it.
+  claim every shipment: Shipment {
+    is_in_any(shipment, result) == is_gap(rules, surcharge, shipment)
+  }
+
+  var uncovered: List<Region> = [Region {}]
+  for at, rule in rules {
+    invariant every shipment: Shipment {
+      is_in_any(shipment, uncovered) == is_gap(rules[..at], surcharge, shipment)
+    }
+
+    if rule.surcharge == surcharge { uncovered = cut_out(uncovered, rule.region) }
+  }
+
+  merged(uncovered)
+}
+
+fn conflict(first: Rule, second: Rule) -> Region? {
+  // A parcel is in a reported conflict exactly when the two rules disagree about it.
+  claim every shipment: Shipment {
+    (result is some(region) and is_inside(shipment, region)) == is_conflict(first, second, shipment)
+  }
+
+  if first.surcharge != second.surcharge or first.price == second.price { return none }
+  both = first.region.overlap(second.region)
+  if both.example() is none { none } else { both }
+}
+
+spec fn is_reported(shipment: Shipment, found: [Flaw]) -> Bool {
+  any flaw in found { is_inside(shipment, flaw.region) }
+}
+
+fn all_gaps(rules: [Rule]) -> List<Flaw> {
+  claim every shipment: Shipment {
+    is_reported(shipment, result) == any rule in rules { is_gap(rules, rule.surcharge, shipment) }
+  }
+
+  var found = List<Flaw>()
+  for at, rule in rules {
+    invariant every shipment: Shipment {
+      is_reported(shipment, found)
+        == any seen in rules[..at] { is_gap(rules, seen.surcharge, shipment) }
+    }
+
+    if rules[..at].any(seen => seen.surcharge == rule.surcharge) { continue }
+    found += gaps(rules, rule.surcharge).map(region => Flaw { stop: :gap(rule.surcharge), region })
+  }
+
+  found
+}
+
+fn conflicts_with(second: Rule, earlier: [Rule]) -> List<Flaw> {
+  claim every shipment: Shipment {
+    is_reported(shipment, result) == any first in earlier { is_conflict(first, second, shipment) }
+  }
+
+  earlier.filter_map(first => Flaw {
+    stop: :conflict(first, second),
+    region: try conflict(first, second),
+  })
+}
+
+fn all_conflicts(rules: [Rule]) -> List<Flaw> {
+  claim every shipment: Shipment {
+    is_reported(shipment, result) == has_conflict(rules, shipment)
+  }
+
+  var found = List<Flaw>()
+  for at, rule in rules {
+    invariant every shipment: Shipment {
+      is_reported(shipment, found) == has_conflict(rules[..at], shipment)
+    }
+
+    found += conflicts_with(rule, rules[..at])
+  }
+
+  found
+}
+
+spec fn has_conflict(rules: [Rule], shipment: Shipment) -> Bool {
+  any first in rules {
+    any second in rules { is_conflict(first, second, shipment) }
+  }
+}
+
+pub fn flaws(rules: [Rule]) -> List<Flaw> {
+  // A parcel is in a reported flaw exactly when it meets a gap or a conflict.
+  claim every shipment: Shipment {
+    is_reported(shipment, result)
+      == (has_conflict(rules, shipment)
+        or any rule in rules { is_gap(rules, rule.surcharge, shipment) })
+  }
+
+  all_gaps(rules) + all_conflicts(rules)
+}
