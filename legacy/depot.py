@@ -1,6 +1,7 @@
 """The depot's old surcharge code, quirks and all.
 
-The decision table has to match it, so don't tidy its arithmetic.
+The decision table has to match it, so don't tidy its arithmetic. If a weight, length or size in
+`surcharges` changes, update `old_thresholds` in src/probes.stet.
 """
 
 

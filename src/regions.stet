@@ -21,7 +21,7 @@ pub data Region {
   size: Span = Measure.size.limits,
 }
 
-fn Span.has(self, value: Int) -> Bool { @from <= value < @until }
+pub fn Span.has(self, value: Int) -> Bool { @from <= value < @until }
 
 pub fn Span.overlap(self, other: Span) -> Span {
   Span { from: max(@from, other.from), until: min(@until, other.until) }
