@@ -1,10 +1,14 @@
 // The way in to the old module, legacy/depot.py. legacy.py answers the port.
 import glue
-import ./money { Price }
+import ./money { Money, Price }
 import ./parcels { Parcel, Postcode }
 
 // What the old code charges one parcel, by surcharge. It leaves out those that cost nothing.
 pub data Invoice { lines: Map<Text, Price> }
+
+pub fn Invoice.price_of(self, surcharge: Str) -> Price { @lines.get(surcharge) else 0 }
+
+pub fn Invoice.total(self) -> Money { @lines.values().sum() }
 
 pub port Legacy {
   // Nothing has checked this answer yet.

@@ -34,3 +34,24 @@ pub fn look_up(postcode: Postcode) -> Zone {
   answer = Legacy.zone_for(postcode)
   Zone.all.first_where(zone => answer == zone.old_name) else fail UnknownZone { answer }
 }
+
+pub type Answer = known(Zone) | unknown(UnknownZone)
+
+// A run of postal codes for which the old lookup gives one answer.
+pub data District { first: Postcode, last: Postcode, zone: Answer }
+
+// Asks about every postal code there is, since the lookup has one-code exceptions.
+pub fn districts() -> List<District> {
+  var found = List<District>()
+  for number in 0..10_000 {
+    postcode = Postcode(number.zero_pad(4))
+    zone = Answer.known(look_up(postcode)) catch UnknownZone(why) { Answer.unknown(why) }
+    if edit found.last() is some(district) and district.zone == zone {
+      district.last = postcode
+    } else {
+      found.push(District { first: postcode, last: postcode, zone })
+    }
+  }
+
+  found
+}
