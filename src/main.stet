@@ -4,6 +4,7 @@ import glue
 import io
 import system
 import ./audit
+import ./comparison
 import ./conditions { Kilograms }
 import ./parcels { Parcel, Postcode, Side }
 import ./quotes { Rule }
@@ -16,6 +17,7 @@ import ./zones
 type Command =
   | quote(table: cli.File, Request)  // price a parcel, and show the rule behind each charge
   | check(table: cli.File)           // find the table's gaps and conflicts
+  | compare(table: cli.File)         // find parcels that the old code prices differently
 
 data Request {
   postcode: Postcode,  // the postal code, such as 8100
@@ -101,10 +103,17 @@ fn check(rules: [Rule]) -> Exit {
   if found.is_empty() { :ok } else { :found }
 }
 
+fn compare(rules: [Rule]) -> Exit {
+  compared = comparison.compare(rules)
+  print(reports.differences(compared))
+  if compared.different == 0 { :ok } else { :found }
+}
+
 fn run(command: Command) -> Exit {
   match command {
     :quote(file, request) => quote(read_table(file), request)
     :check(file) => check(read_table(file))
+    :compare(file) => compare(read_table(file))
   }
 }
 

@@ -117,3 +117,43 @@ test "check shows where each flaw is, with a parcel" with scenarios {
     1 gap and 1 conflict.
     """))
 }
+
+const not_compared = """
+  Not compared: 0000 to 0999, where the old lookup gives no zone.
+  Not compared: 9900 to 9999, where the old lookup gives the unknown zone "FIELDPOST".
+  """
+
+test "compare passes the supplied table, and says what it left out" with scenarios {
+  expect_run(
+    supplied(),
+    "compare t.csv",
+    printed(0, "{not_compared}\nAll 21,080 parcels tried have their old price."),
+  )
+}
+
+test "compare shows an edited price with a parcel and both totals" with scenarios {
+  expect_run(edited("8.04", "8.05"), "compare t.csv", printed(1, """
+    Changed: A6 (row 17) charges 8.05 for area, where the old code charged 8.04
+      example: 21 kg, 1x1x1 cm to 8000 (island)
+      old total 12.54, new total 12.55
+    {not_compared}
+    Different: 1,488 of the 21,080 parcels tried.
+    """))
+}
+
+test "compare shows a surcharge that's gone, and a parcel with no quote" with scenarios {
+  rows = edited("over 50", "over 51").lines().filter(row => not row.contains(",size,")).join("\n")
+  expect_run(rows, "compare t.csv", printed(1, """
+    Changed: the table has no size surcharge, where the old code charged 18.00
+      example: 0.001 kg, 101x100x100 cm to 1000 (local)
+      old total 18.00, new total 0.00
+    Changed: the table has no size surcharge, where the old code charged 6.00
+      example: 0.001 kg, 121x1x1 cm to 1000 (local)
+      old total 6.00, new total 0.00
+    Stopped: no rule for the weight surcharge fits
+      example: 50.001 kg, 1x1x1 cm to 1000 (local)
+      old total 25.00, and now no quote
+    {not_compared}
+    Different: 18,904 of the 25,296 parcels tried.
+    """))
+}

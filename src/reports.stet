@@ -2,6 +2,7 @@
 import printf
 import unicode
 import ./audit { Flaw }
+import ./comparison { Cause, Comparison, Example }
 import ./conditions { describe, number_text }
 import ./parcels { Parcel, Postcode }
 import ./quotes { Quote, Rule, Stop }
@@ -59,4 +60,38 @@ pub fn flaws(found: [Flaw]) -> Text {
   conflicts = found.size - gaps
   report
     + line("{gaps.with_noun("gap", "gaps")} and {conflicts.with_noun("conflict", "conflicts")}.")
+}
+
+pub fn differences(compared: Comparison) -> Text {
+  var report = ""
+  for cause, example in compared.examples {
+    report += line(cause_text(cause))
+    report += line("  example: {addressed(example.postcode, example.shipment)}")
+    report += line("  {totals_text(example)}")
+  }
+
+  for codes in compared.unpriced {
+    report += line("Not compared: {codes.first} to {codes.last}, where {codes.why}.")
+  }
+
+  tried = compared.tried.with_commas()
+  if compared.different == 0 {
+    return report + line("All {tried} parcels tried have their old price.")
+  }
+
+  report + line("Different: {compared.different.with_commas()} of the {tried} parcels tried.")
+}
+
+fn cause_text(cause: Cause) -> Text {
+  match cause {
+    :repriced(rule, old_price) => "Changed: {cited(rule)} charges {rule.price} for {rule.surcharge}, where the old code charged {old_price}"
+    :dropped(surcharge, old_price) =>
+      "Changed: the table has no {surcharge} surcharge, where the old code charged {old_price}"
+    :stopped(stop) => "Stopped: {stop_reason(stop)}"
+  }
+}
+
+fn totals_text(example: Example) -> Text {
+  new_total = example.new_total else return "old total {example.old_total}, and now no quote"
+  "old total {example.old_total}, new total {new_total}"
 }

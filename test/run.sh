@@ -29,6 +29,13 @@ expect_text err 'unknown zone "FIELDPOST"'
 expect_exit 0 "$PROGRAM" check tariff.csv
 expect_text out 'No gaps or conflicts.'
 
+expect_exit 0 "$PROGRAM" compare tariff.csv
+expect_text out 'have their old price'
+
+sed 's/8.04/8.05/' tariff.csv > mine.csv
+expect_exit 1 "$PROGRAM" compare mine.csv
+expect_text out 'old total 12.54, new total 12.55'
+
 expect_exit 2 "$PROGRAM" quote missing.csv --to 8100 --kg 1 --cm 30x20x10
 expect_text err 'no such file or folder'
 
