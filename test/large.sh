@@ -1,0 +1,40 @@
+#!/bin/sh
+# Runs each command of the built program, $PROGRAM, on a table far larger than the supplied one.
+set -eu
+
+# Prints a table that has this many weight bands, and this many bands of length and of size.
+banded_table() {
+  awk -v weights="$1" -v shapes="$2" 'BEGIN {
+    print "rule,surcharge,zones,weight_kg,length_cm,size_cm,price,reason"
+    for (i = 0; i < weights; i++)
+      printf "W%d,weight,any,over %.3f up to %.3f,any,any,%d,\n", i, 70 * i / weights, 70 * (i + 1) / weights, i
+    for (i = 0; i < shapes; i++) {
+      printf "L%d,length,any,any,over %d up to %d,any,%d,\n", i, 270 * i / shapes, 270 * (i + 1) / shapes, i
+      printf "S%d,size,any,any,any,over %d up to %d,%d,\n", i, 810 * i / shapes, 810 * (i + 1) / shapes, i
+    }
+  }'
+}
+
+# Checks the exit code and the last line of the program's output.
+expect_end() {
+  expected_code=$1
+  pattern=$2
+  shift 2
+  code=0
+  "$PROGRAM" "$@" > out || code=$?
+  if [ "$code" != "$expected_code" ] || ! tail -n 1 out | grep -qx -- "$pattern"; then
+    echo "$*: expected $expected_code and '$pattern', but got $code and '$(tail -n 1 out)'"
+    exit 1
+  fi
+}
+
+banded_table 7000 270 > fine.csv
+expect_end 0 'total  *7537\.00' quote fine.csv --to 1000 --kg 70 --cm 270x270x270
+expect_end 0 'No gaps or conflicts\.' check fine.csv
+
+grep -v '^W[0-9]*5,' fine.csv > holed.csv
+expect_end 1 '700 gaps and 0 conflicts\.' check holed.csv
+
+banded_table 35 5 > coarse.csv
+expect_end 1 'Different: [0-9,]* of the [0-9,]* parcels tried\.' compare coarse.csv
+grep -q '^Changed: W34 (row 36) charges 34.00 for weight, where the old code charged 25.00$' out
