@@ -17,3 +17,16 @@
 4. The supplied table gives the old prices, to the cent.
 5. If my edit changes a price, I'm shown a parcel with both totals.
 6. If the check finds nothing, the table can price every parcel. What it does find is real.
+
+## Other rules
+- A postal code is four digits. A parcel weighs at least a gram, and each side is at least 1 cm.
+- A zone from the old lookup has to be exactly LOCAL, MAINLAND, REMOTE or ISLAND. A new zone needs a
+  change to the program, and not only to the table.
+- Capitals and extra spaces don't make a different surcharge. Any other spelling does.
+- A table is refused whole, at its first mistake. That includes a blank condition, an extra column,
+  no rules, a limit beyond what the depot takes, and a rule that no parcel could meet.
+- A price is from 0.00 to a billion, in whole cents. No number is ever rounded.
+- A gap or a conflict only stops the quotes of the parcels in it.
+- Where rules with the same price overlap, the quote cites the first.
+- `compare` goes by totals, so renaming a surcharge, or two edits that cancel out, is no difference.
+  A parcel that can no longer be quoted is one.
