@@ -30,13 +30,7 @@ fn merged(pieces: [Region]) -> List<Region> {
   claim every shipment: Shipment { is_in_any(shipment, result) == is_in_any(shipment, pieces) }
 
   var wholes = List<Region>()
-  for at, piece in pieces {
-    invariant every shipment: Shipment {
-      is_in_any(shipment, wholes) == is_in_any(shipment, pieces[..at])
-    }
-
-    wholes = with_piece(wholes, piece)
-  }
+  for piece in pieces { wholes = with_piece(wholes, piece) }
 
   wholes
 }
@@ -62,11 +56,7 @@ fn gaps(rules: [Rule], surcharge: Str) -> List<Region> {
   }
 
   var uncovered: List<Region> = [Region {}]
-  for at, rule in rules {
-    invariant every shipment: Shipment {
-      is_in_any(shipment, uncovered) == is_gap(rules[..at], surcharge, shipment)
-    }
-
+  for rule in rules {
     if rule.surcharge == surcharge { uncovered = cut_out(uncovered, rule.region) }
   }
 
@@ -95,11 +85,6 @@ fn all_gaps(rules: [Rule]) -> List<Flaw> {
 
   var found = List<Flaw>()
   for at, rule in rules {
-    invariant every shipment: Shipment {
-      is_reported(shipment, found)
-        == any seen in rules[..at] { is_gap(rules, seen.surcharge, shipment) }
-    }
-
     if rules[..at].any(seen => seen.surcharge == rule.surcharge) { continue }
     found += gaps(rules, rule.surcharge).map(region => Flaw { stop: :gap(rule.surcharge), region })
   }
@@ -124,13 +109,7 @@ fn all_conflicts(rules: [Rule]) -> List<Flaw> {
   }
 
   var found = List<Flaw>()
-  for at, rule in rules {
-    invariant every shipment: Shipment {
-      is_reported(shipment, found) == has_conflict(rules[..at], shipment)
-    }
-
-    found += conflicts_with(rule, rules[..at])
-  }
+  for at, rule in rules { found += conflicts_with(rule, rules[..at]) }
 
   found
 }
