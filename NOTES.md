@@ -22,7 +22,10 @@
 - A postal code is four digits. A parcel weighs at least a gram, and each side is at least 1 cm.
 - A zone from the old lookup has to be exactly LOCAL, MAINLAND, REMOTE or ISLAND. A new zone needs a
   change to the program, and not only to the table.
-- Capitals and extra spaces don't make a different surcharge. Any other spelling does.
+- Capitals, extra spaces, invisible characters, the kind of space, dash or apostrophe, and forms such
+  as ligatures don't make a different surcharge. Any other spelling does.
+- A surcharge's name is refused if it has a character that can't be shown, or a word that mixes
+  Latin, Greek or Cyrillic letters.
 - A table is refused whole, at its first mistake. That includes a blank condition, an extra column,
   no rules, a limit beyond what the depot takes, and a rule that no parcel could meet.
 - A price is from 0.00 to a billion, in whole cents. No number is ever rounded.

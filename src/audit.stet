@@ -1,6 +1,7 @@
 // Finds the gaps and conflicts in a table. It works on whole regions, and doesn't sample parcels.
 import ./quotes { Rule, Stop, is_conflict, is_gap }
 import ./regions { Region, Shipment, is_in_any, is_inside }
+import ./surcharges { Surcharge }
 
 // The table can't price any parcel in the region.
 pub data Flaw { stop: Stop, region: Region }
@@ -49,7 +50,7 @@ fn with_piece(wholes: [Region], piece: Region) -> List<Region> {
   wholes + [piece]
 }
 
-fn gaps(rules: [Rule], surcharge: Str) -> List<Region> {
+fn gaps(rules: [Rule], surcharge: Surcharge) -> List<Region> {
   // A parcel is in a reported gap exactly when no rule for the surcharge fits it.
   claim every shipment: Shipment {
     is_in_any(shipment, result) == is_gap(rules, surcharge, shipment)

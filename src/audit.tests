@@ -63,7 +63,7 @@ fn SmallRule.rule(self) -> Rule {
     size: @size.span(3),
   }
 
-  surcharge = if @is_fuel { "fuel" } else { "toll" }
+  surcharge = Surcharge(if @is_fuel { "fuel" } else { "toll" })
   Rule { name: "", row: 2, surcharge, region, price: if @is_free { 0 } else { 1 }, reason: "" }
 }
 

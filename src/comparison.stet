@@ -101,12 +101,12 @@ fn Comparison.add_difference(edit self, found: [Cause], example: Example) {
 fn causes(invoice: Invoice, priced: Quote) -> List<Cause> {
   var found = List<Cause>()
   for rule in priced.charges {
-    old_price = invoice.price_of(rule.surcharge)
+    old_price = invoice.price_of(rule.surcharge.name)
     if rule.price != old_price { found.push(:repriced(rule, old_price)) }
   }
 
   for surcharge, old_price in invoice.lines {
-    if not priced.charges.any(rule => rule.surcharge == surcharge) {
+    if not priced.charges.any(rule => rule.surcharge.name == surcharge) {
       found.push(:dropped(surcharge, old_price))
     }
   }

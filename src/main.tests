@@ -1,7 +1,7 @@
 // These tests run the real main, and the real Python, on a simulated machine.
 import server/scenarios { CommandResult, run_command }
 import ./legacy { Legacy }
-import ./samples { edited, supplied }
+import ./samples { edited, header, supplied }
 
 // Runs a command line, with this table in t.csv.
 fn expect_run(tariff: Str, arguments: Str, expected: CommandResult) {
@@ -37,6 +37,15 @@ test "the largest parcel fits two oversize rules, and pays once" with scenarios 
     size    18.00  S4 (row 10)  Oversize by length [length from 200 cm]
     area     0.00  A1 (row 12)  Standard area [zone local or mainland]
     total   43.00
+    """))
+}
+
+test "a surcharge isn't paid twice for a no-break space in its name" with scenarios {
+  tariff = header + "A,fuel levy,any,any,any,any,1,\nB,fuel\u{a0}levy,any,any,any,any,1,"
+  expect_run(tariff, heavy_parcel, printed(0, """
+    21.5 kg, 40x130x30 cm to 8100 (island): length 130 cm, size 200 cm
+    fuel levy  1.00  A (row 2)  [any parcel]
+    total      1.00
     """))
 }
 
@@ -115,6 +124,16 @@ test "check shows where each flaw is, with a parcel" with scenarios {
       where: weight over 50 up to 55 kg
       example: 50.001 kg, 1x1x1 cm, zone local
     1 gap and 1 conflict.
+    """))
+}
+
+test "check sees a conflict behind an invisible character" with scenarios {
+  tariff = header + "A,area,any,any,any,any,1,\nB,area\u{200b},any,any,any,any,2,"
+  expect_run(tariff, "check t.csv", printed(1, """
+    Conflict: two rules for the area surcharge conflict: A (row 2) charges 1.00, and B (row 3) charges 2.00
+      where: any parcel
+      example: 0.001 kg, 1x1x1 cm, zone local
+    0 gaps and 1 conflict.
     """))
 }
 

@@ -2,6 +2,7 @@ import ./legacy { Legacy }
 import ./parcels { Side }
 import ./regions { Region, Span }
 import ./samples { header }
+import ./surcharges { Surcharge }
 import ./tariffs
 
 test "each threshold is tried at, just below and just above its number" {
@@ -24,8 +25,15 @@ test "each threshold is tried at, just below and just above its number" {
 
 // Returns the probe that's on the same side of all these regions' limits, and of the old code's.
 fn stand_in(parcel: Parcel, regions: [Region]) -> Parcel {
-  rules =
-    regions.map(region => Rule { name: "", row: 2, surcharge: "", region, price: 0, reason: "" })
+  rules = regions.map(region => Rule {
+    name: "",
+    row: 2,
+    surcharge: Surcharge("fuel"),
+    region,
+    price: 0,
+    reason: "",
+  })
+
   probes = Probes(rules)
   grams = probes.weights.first_where(
     weight => is_in_same_band(rules, :weight, weight, parcel.grams)

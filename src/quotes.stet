@@ -1,12 +1,20 @@
 // Prices a parcel by the table's rules. Their order never changes a price.
 import ./money { Money, Price }
 import ./regions { Region, Shipment, is_inside }
+import ./surcharges { Surcharge }
 
 // One row of the table. `row` is the number that a spreadsheet shows beside it.
-pub data Rule { name: Text, row: Int, surcharge: Text, region: Region, price: Price, reason: Text }
+pub data Rule {
+  name: Text,
+  row: Int,
+  surcharge: Surcharge,
+  region: Region,
+  price: Price,
+  reason: Text,
+}
 
 // Why the table can't price a parcel.
-pub type Stop = gap(surcharge: Text) | conflict(Rule, Rule)
+pub type Stop = gap(surcharge: Surcharge) | conflict(Rule, Rule)
 
 // Each charge is the rule behind it.
 pub type Quote { pub readonly charges: List<Rule> }
@@ -15,7 +23,7 @@ pub type Quote { pub readonly charges: List<Rule> }
     every j in 0..i { @charges[i].surcharge != @charges[j].surcharge }
   }
 
-pub spec fn is_gap(rules: [Rule], surcharge: Str, shipment: Shipment) -> Bool {
+pub spec fn is_gap(rules: [Rule], surcharge: Surcharge, shipment: Shipment) -> Bool {
   every rule in rules {
     rule.surcharge != surcharge or not is_inside(shipment, rule.region)
   }

@@ -5,7 +5,7 @@ const ten_kg = Shipment { zone: :local, parcel: Parcel { grams: 10_000, a: 30, b
 
 fn rule_from(grams: Int, name: Str, surcharge: Str, price: Price) -> Rule {
   region = Region { weight: Span { from: grams, until: 70_001 } }
-  Rule { name, row: 2, surcharge, region, price, reason: "" }
+  Rule { name, row: 2, surcharge: Surcharge(surcharge), region, price, reason: "" }
 }
 
 test "each surcharge is charged by the rule that fits" {
@@ -31,5 +31,5 @@ test "two rules that disagree stop the quote, even if one is free" {
 
 test "a surcharge with no rule for the parcel stops the quote" {
   rules = [rule_from(1, "A", "fuel", 0.25), rule_from(10_001, "B", "weight", 4.50)]
-  expect quote(rules, ten_kg) fails Stop.gap("weight")
+  expect quote(rules, ten_kg) fails Stop.gap(surcharge) and surcharge.name == "weight"
 }

@@ -32,7 +32,7 @@ pub fn quote(postcode: Postcode, shipment: Shipment, priced: Quote) -> Text {
 
 fn charge_row(rule: Rule) -> List<Text> {
   why = "{rule.reason} [{describe(rule.region)}]"
-  [rule.surcharge, "{rule.price}", cited(rule), why.trim()]
+  [rule.surcharge.name, "{rule.price}", cited(rule), why.trim()]
 }
 
 pub fn stop_reason(stop: Stop) -> Text {

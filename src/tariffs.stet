@@ -5,6 +5,7 @@ import ./conditions { parse_span, parse_zones }
 import ./money { Money, Price }
 import ./quotes { Rule }
 import ./regions { Measure, Region, Span }
+import ./surcharges { Surcharge }
 
 type Column = rule | surcharge | zones | weight_kg | length_cm | size_cm | price | reason
 
@@ -48,10 +49,11 @@ fn check_header(names: [Text]) {
 }
 
 fn read_rule(reader: csv.Reader) -> Rule {
-  name = read_name(reader, :rule)
+  name = cell(reader, :rule)
+  if name.is_empty() { fail invalid_cell(reader, :rule, "it needs a name") }
 
-  // "Remote area" and "remote  area" have to be one surcharge, or a parcel would pay both.
-  surcharge = unicode.name_key(read_name(reader, :surcharge)).words().list().join(" ")
+  surcharge = Surcharge(cell(reader, :surcharge))
+  if surcharge.problem() is some(problem) { fail invalid_cell(reader, :surcharge, problem) }
 
   region = Region {
     zones: parse_zones(cell(reader, :zones)) catch e {
@@ -68,12 +70,6 @@ fn read_rule(reader: csv.Reader) -> Rule {
 
   price = read_price(reader)
   Rule { name, row: reader.row_number, surcharge, region, price, reason: cell(reader, :reason) }
-}
-
-fn read_name(reader: csv.Reader, column: Column) -> Str {
-  name = cell(reader, column)
-  if name.is_empty() { fail invalid_cell(reader, column, "it needs a name") }
-  name
 }
 
 fn read_span(reader: csv.Reader, column: Column, measure: Measure) -> Span {

@@ -18,15 +18,31 @@ test "a row becomes a rule" {
     size: Span { from: 9, until: 811 },
   }
 
-  expect parse(header + "A,area,remote,over 2,up to 60,from 9,3.5,\"Far, far away\"")
-    == [Rule { name: "A", row: 2, surcharge: "area", region, price: 3.50, reason: "Far, far away" }]
+  expect parse(header + "A,area,remote,over 2,up to 60,from 9,3.5,\"Far, far away\"") == [
+    Rule {
+      name: "A",
+      row: 2,
+      surcharge: Surcharge("area"),
+      region,
+      price: 3.50,
+      reason: "Far, far away",
+    },
+  ]
 }
 
 test "a spreadsheet's marks, empty rows and order of columns are accepted" {
   text = "\u{feff}Price,Rule,surcharge,zones,weight_kg,length_cm,size_cm,reason\r\n"
     + ",,,,,,,\r\n\r\n 2 ,F,fuel,any,any,any,any,\r\n"
-  expect parse(text)
-    == [Rule { name: "F", row: 4, surcharge: "fuel", region: Region {}, price: 2.00, reason: "" }]
+  expect parse(text) == [
+    Rule {
+      name: "F",
+      row: 4,
+      surcharge: Surcharge("fuel"),
+      region: Region {},
+      price: 2.00,
+      reason: "",
+    },
+  ]
 }
 
 test "a surcharge isn't paid twice for being spelled two ways" (shipment: Shipment) {
@@ -38,6 +54,8 @@ test "a mistake is reported with its place" {
   expect problem(header + "A,fuel,any,any,any,any,1,\na,fuel,any,any,any,any,1,")
     == "row 3, rule: row 2 already has the name \"a\""
   expect problem(header + "A, ,any,any,any,any,1,") == "row 2, surcharge: it needs a name"
+  expect problem(header + " ,fuel,any,any,any,any,1,") == "row 2, rule: it needs a name"
+  expect problem(header + "A,\u{430}rea,any,any,any,any,1,").starts_with("row 2, surcharge: ")
   expect problem(header + "A,fuel,moon,any,any,any,1,").starts_with("row 2, zones: ")
   expect problem(header + "A,fuel,any,any,,any,1,").starts_with("row 2, length_cm: ")
   expect problem(header + "A,fuel,any,any,any,any,{each("", "-1", "1.005", "1000000001")},")
@@ -70,7 +88,7 @@ fn expect_old_prices(postcode: Postcode, batch: [Parcel]) {
   for at, invoice in Legacy.invoices(postcode, batch) {
     charges = quotes.quote(rules, Shipment { zone, parcel: batch[at] }).charges
     paid = charges.filter(charge => charge.price != 0)
-    expect Map.of(paid, charge => (charge.surcharge, charge.price)) == invoice.lines
+    expect Map.of(paid, charge => (charge.surcharge.name, charge.price)) == invoice.lines
   }
 }
 

@@ -1,0 +1,56 @@
+test "names that look the same are one surcharge" {
+  (typed, name) = each(
+    (" FUEL  Levy ", "fuel levy"),
+    ("fuel\u{a0}levy", "fuel levy"),
+    ("fuel \u{200b} levy\u{a0}\u{feff}", "fuel levy"),
+    ("fuel\r\nlevy", "fuel levy"),
+    ("fuel\u{2800}levy", "fuel levy"),
+    ("area\u{200b}", "area"),
+    ("ar\u{ad}ea", "area"),
+    ("\u{ff41}rea", "area"),
+    ("o\u{fb00}shore", "offshore"),
+    ("pe\u{200d}\u{301}age", "p\u{e9}age"),
+    ("two\u{2011}person", "two-person"),
+    ("two\u{2013}person", "two-person"),
+    ("two\u{2212}person", "two-person"),
+    ("driver\u{2019}s", "driver's"),
+  )
+  expect Surcharge(typed).name == name
+}
+
+test "names that read differently stay apart" {
+  names = ["fuel levy", "fuellevy", "fuel-levy", "fuel levy 2", "peage", "p\u{e9}age"]
+  expect Set.of(names.map(name => Surcharge(name))).size == names.size
+}
+
+test "a name in any one alphabet is accepted" {
+  expect Surcharge(each("Größe", "Топливо", "Καύσιμα", "燃料", "SMS услуга", "> 30 kg (5 €)"))
+      .problem()
+    is none
+}
+
+test "a name that could pass for another is refused" {
+  expect Surcharge(each("", "\u{a0}", "\u{200b}")).problem() == "it needs a name"
+  expect Surcharge("area{each("\u{0}", "\u{1b}", "\u{e000}", "\u{378}", "\u{fffd}")}").problem()
+    == "it has a character that can't be shown"
+  expect Surcharge(each("\u{430}rea", "t\u{3bf}ll", "\u{422}OLL")).problem() is some(problem)
+    and problem.contains("mixes")
+}
+
+// Folding comes after the invisible characters are dropped, so it mustn't bring any back.
+test "whatever is typed, an accepted name is shown in full and reads back as itself" {
+  set_time_limit(120s)
+  for code in 0..0x20000 {
+    c = Char.of(u32(code)) else continue
+    surcharge = Surcharge("1{c}2")
+    if surcharge.problem() is not none { continue }
+
+    expect surcharge.name.char_list().all(shown => {
+      not unicode.is_default_ignorable(shown)
+        and not shown.is_unsafe_to_print()
+        and (shown == ' ' or not shown.is_space())
+    })
+
+    expect Surcharge(surcharge.name) == surcharge
+  }
+}
