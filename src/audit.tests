@@ -27,6 +27,14 @@ test "a zone that's left out is found" {
   expect found_in(edited("local mainland", "local")) == ["area: zone mainland"]
 }
 
+test "one flaw doesn't hide another in the same place" {
+  tariff = header
+    + "A,fuel,any,any,any,any,1,\nB,fuel,island,any,any,any,2,\nC,fuel,island,any,any,any,3,\n"
+    + "D,toll,local mainland remote,any,any,any,0,\nE,area,local mainland remote,any,any,any,0,"
+  expect found_in(tariff)
+    == ["toll", "area", "A and B", "A and C", "B and C"].map(name => "{name}: zone island")
+}
+
 test "parcels that can't exist make no gap and no conflict" {
   // No parcel is both 100 cm long or less, and over 300 cm in size.
   expect found_in(header + "A,size,any,any,up to 100,up to 300,0,\nB,size,any,any,over 100,any,5,")

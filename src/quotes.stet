@@ -36,6 +36,16 @@ pub spec fn is_conflict(first: Rule, second: Rule, shipment: Shipment) -> Bool {
     and is_inside(shipment, second.region)
 }
 
+// The stop names a surcharge or rules of the table, and what it says of the parcel is true.
+pub spec fn is_reason(stop: Stop, rules: [Rule], shipment: Shipment) -> Bool {
+  match stop {
+    :gap(surcharge) =>
+      rules.any(rule => rule.surcharge == surcharge) and is_gap(rules, surcharge, shipment)
+    :conflict(first, second) =>
+      rules.has(first) and rules.has(second) and is_conflict(first, second, shipment)
+  }
+}
+
 pub fn quote(rules: [Rule], shipment: Shipment) -> Quote {
   // Every charge is a rule of the table that fits the parcel, and no surcharge is left out.
   claim if succeeds {
@@ -56,13 +66,7 @@ pub fn quote(rules: [Rule], shipment: Shipment) -> Quote {
   }
 
   // The reason for stopping is true.
-  claim if fails Stop.conflict(first, second) {
-    rules.has(first) and rules.has(second) and is_conflict(first, second, shipment)
-  }
-
-  claim if fails Stop.gap(surcharge) {
-    rules.any(rule => rule.surcharge == surcharge) and is_gap(rules, surcharge, shipment)
-  }
+  claim if fails Stop(stop) { is_reason(stop, rules, shipment) }
 
   var charges = List<Rule>()
   for at, rule in rules {

@@ -57,6 +57,10 @@ pub spec fn is_inside(shipment: Shipment, region: Region) -> Bool {
     and region.size.from <= p.a + p.b + p.c < region.size.until
 }
 
+pub spec fn has_parcel(region: Region) -> Bool {
+  any shipment: Shipment { is_inside(shipment, region) }
+}
+
 // Returns the region's smallest parcel. There may be none even though every span has room, since
 // no parcel is 200 cm long with a size of 100 cm.
 pub fn Region.example(self) -> Shipment? {
@@ -97,6 +101,8 @@ pub fn Region.without(self, other: Region) -> List<Region> {
   claim every shipment: Shipment {
     is_in_any(shipment, result) == (is_inside(shipment, self) and not is_inside(shipment, other))
   }
+
+  claim every piece in result { has_parcel(piece) }
 
   both = @overlap(other)
 
