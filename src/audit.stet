@@ -1,5 +1,5 @@
 // Finds the gaps and conflicts in a table. It works on whole regions, and doesn't sample parcels.
-import ./quotes { Rule, Stop, is_conflict, is_gap, is_reason }
+import ./quotes { Rule, Stop, has_conflict, is_conflict, is_gap, is_reason, is_stopped }
 import ./regions { Region, Shipment, has_parcel, is_in_any, is_inside }
 import ./surcharges { Surcharge }
 
@@ -175,19 +175,9 @@ fn all_conflicts(rules: [Rule]) -> List<Flaw> {
   found
 }
 
-spec fn has_conflict(rules: [Rule], shipment: Shipment) -> Bool {
-  any first in rules {
-    any second in rules { is_conflict(first, second, shipment) }
-  }
-}
-
 pub fn flaws(rules: [Rule]) -> List<Flaw> {
   // A parcel is in a reported flaw exactly when it meets a gap or a conflict.
-  claim every shipment: Shipment {
-    is_reported(shipment, result)
-      == (has_conflict(rules, shipment)
-        or any rule in rules { is_gap(rules, rule.surcharge, shipment) })
-  }
+  claim every shipment: Shipment { is_reported(shipment, result) == is_stopped(rules, shipment) }
 
   // Each flaw names the surcharge or the two rules at fault, and one flaw never hides another.
   claim every flaw in result { is_real(flaw, rules) }

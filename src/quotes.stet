@@ -36,6 +36,16 @@ pub spec fn is_conflict(first: Rule, second: Rule, shipment: Shipment) -> Bool {
     and is_inside(shipment, second.region)
 }
 
+pub spec fn has_conflict(rules: [Rule], shipment: Shipment) -> Bool {
+  any first in rules {
+    any second in rules { is_conflict(first, second, shipment) }
+  }
+}
+
+pub spec fn is_stopped(rules: [Rule], shipment: Shipment) -> Bool {
+  has_conflict(rules, shipment) or any rule in rules { is_gap(rules, rule.surcharge, shipment) }
+}
+
 // The stop names a surcharge or rules of the table, and what it says of the parcel is true.
 pub spec fn is_reason(stop: Stop, rules: [Rule], shipment: Shipment) -> Bool {
   match stop {
@@ -44,6 +54,19 @@ pub spec fn is_reason(stop: Stop, rules: [Rule], shipment: Shipment) -> Bool {
     :conflict(first, second) =>
       rules.has(first) and rules.has(second) and is_conflict(first, second, shipment)
   }
+}
+
+// The first rule that fits the parcel for each surcharge, in the table's order.
+pub spec fn charges_for(rules: [Rule], shipment: Shipment) -> [Rule] {
+  last = rules.last() else return []
+  earlier = rules[..rules.size - 1]
+  is_first = is_inside(shipment, last.region) and is_gap(earlier, last.surcharge, shipment)
+  if is_first { charges_for(earlier, shipment) + [last] } else { charges_for(earlier, shipment) }
+}
+
+// What the table charges a parcel that it doesn't stop.
+pub spec fn cents_for(rules: [Rule], shipment: Shipment) -> Int {
+  charges_for(rules, shipment).sum(charge => charge.price.units)
 }
 
 pub fn quote(rules: [Rule], shipment: Shipment) -> Quote {
@@ -65,11 +88,20 @@ pub fn quote(rules: [Rule], shipment: Shipment) -> Quote {
     }
   }
 
-  // The reason for stopping is true.
+  // Where rules agree, the first is cited.
+  claim if succeeds { result.charges == charges_for(rules, shipment) }
+
+  // Only a gap or a conflict stops a quote, and the reason that's given is true.
+  claim fails == is_stopped(rules, shipment)
   claim if fails Stop(stop) { is_reason(stop, rules, shipment) }
 
   var charges = List<Rule>()
   for at, rule in rules {
+    invariant charges == charges_for(rules[..at], shipment)
+    invariant every charge in charges {
+      rules[..at].has(charge) and is_inside(shipment, charge.region)
+    }
+
     invariant every seen in rules[..at] {
       if is_inside(shipment, seen.region) {
         any charge in charges {
