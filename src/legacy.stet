@@ -8,7 +8,13 @@ pub data Invoice { lines: Map<Text, Price> }
 
 pub fn Invoice.price_of(self, surcharge: Str) -> Price { @lines.get(surcharge) else 0 }
 
-pub fn Invoice.total(self) -> Money { @lines.values().sum() }
+pub spec fn Invoice.cents(self) -> Int { @lines.values().sum(price => price.units) }
+
+pub fn Invoice.total(self) -> Money {
+  claim result.units == @cents()
+
+  @lines.values().sum()
+}
 
 pub port Legacy {
   // Nothing has checked this answer yet.

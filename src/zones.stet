@@ -21,9 +21,7 @@ pub UnknownZone is Shown {
 
 pub fn look_up(postcode: Postcode) -> Zone {
   // A zone is never guessed, and a known one is never refused.
-  claim if succeeds {
-    any Legacy.zone_for(asked) returned answer { asked == postcode and answer == result.old_name }
-  }
+  claim if succeeds { was_found_in(postcode, result) }
 
   claim if fails UnknownZone(_) {
     every Legacy.zone_for(_) returned answer {
@@ -35,6 +33,11 @@ pub fn look_up(postcode: Postcode) -> Zone {
   Zone.all.first_where(zone => answer == zone.old_name) else fail UnknownZone { answer }
 }
 
+// The old lookup was asked about the postal code, and named this zone.
+pub spec fn was_found_in(postcode: Postcode, zone: Zone) -> Bool {
+  any Legacy.zone_for(asked) returned answer { asked == postcode and answer == zone.old_name }
+}
+
 pub type Answer = known(Zone) | unknown(UnknownZone)
 
 // A run of postal codes for which the old lookup gives one answer.
@@ -42,6 +45,15 @@ pub data District { first: Postcode, last: Postcode, zone: Answer }
 
 // Asks about every postal code there is, since the lookup has one-code exceptions.
 pub fn districts() -> List<District> {
+  // Both ends of a district are in its zone.
+  claim if succeeds {
+    every district in result {
+      if district.zone is :known(zone) {
+        was_found_in(district.first, zone) and was_found_in(district.last, zone)
+      }
+    }
+  }
+
   var found = List<District>()
   for number in 0..10_000 {
     postcode = Postcode(number.zero_pad(4))
