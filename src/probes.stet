@@ -4,7 +4,8 @@
 // around the thresholds of both finds any difference between them.
 import ./parcels { Grams, Parcel }
 import ./quotes { Rule }
-import ./regions { Measure }
+import ./regions { Measure, Shipment, is_inside }
+import ./zones { Zone }
 
 // Here a threshold is the first value of a new band. These are read from legacy/depot.py, and are
 // needed because an edit may take one out of the table.
@@ -16,7 +17,35 @@ fn old_thresholds(measure: Measure) -> List<Int> {
   }
 }
 
+// No threshold is between the two values.
+spec fn is_same_band(limits: [Int], first: Int, second: Int) -> Bool {
+  every limit in limits { (first < limit) == (second < limit) }
+}
+
+// No threshold of the old code is between the two parcels.
+pub spec fn are_in_same_old_bands(first: Parcel, second: Parcel) -> Bool {
+  is_same_band(old_thresholds(:weight), first.grams, second.grams)
+    and is_same_band(old_thresholds(:length), first.length(), second.length())
+    and is_same_band(old_thresholds(:size), first.size(), second.size())
+}
+
+// Neither the old code's thresholds nor any rule tells the probe from the parcel.
+pub spec fn stands_in(probe: Parcel, parcel: Parcel, rules: [Rule]) -> Bool {
+  are_in_same_old_bands(probe, parcel) and every rule in rules {
+    every zone: Zone {
+      is_inside(Shipment { zone, parcel: probe }, rule.region)
+        == is_inside(Shipment { zone, parcel }, rule.region)
+    }
+  }
+}
+
 fn thresholds(rules: [Rule], measure: Measure) -> List<Int> {
+  claim result.has(measure.limits.from)
+  claim every threshold in old_thresholds(measure) { result.has(threshold) }
+  claim every rule in rules {
+    result.has(rule.region.span(measure).from) and result.has(rule.region.span(measure).until)
+  }
+
   var found = old_thresholds(measure) + [measure.limits.from, measure.limits.until]
   for rule in rules {
     span = rule.region.span(measure)
@@ -26,37 +55,138 @@ fn thresholds(rules: [Rule], measure: Measure) -> List<Int> {
   found
 }
 
+// The values include each threshold that a parcel could be at.
+spec fn has_thresholds(values: [Int], rules: [Rule], measure: Measure) -> Bool {
+  values.has(measure.limits.from)
+    and old_thresholds(measure).all(threshold => values.has(threshold))
+    and every rule in rules {
+      span = rule.region.span(measure)
+      (values.has(span.from) or not measure.limits.has(span.from))
+        and (values.has(span.until) or not measure.limits.has(span.until))
+    }
+}
+
 // The threshold 121 may be written as "from 121" or as "over 120". To be at, just below and just
 // above either number takes 119 to 122.
 fn values_around(rules: [Rule], measure: Measure) -> List<Int> {
+  claim every value in result { measure.limits.has(value) }
+  claim has_thresholds(result, rules, measure)
+
   var values = Set<Int>()
-  for threshold in thresholds(rules, measure) {
-    for value in threshold - 2..=threshold + 1 {
-      if measure.limits.has(value) { values.add(value) }
-    }
+  found = thresholds(rules, measure)
+  for at, threshold in found {
+    invariant every done in found[..at] { values.has(done) }
+
+    values.extend([threshold - 2, threshold - 1, threshold, threshold + 1])
   }
 
-  values.keys().sorted()
+  within_limits = values.keys().filter(value => measure.limits.has(value))
+  prove every threshold in found {
+    if measure.limits.has(threshold) { within_limits.has(threshold) }
+  }
+
+  within_limits.sorted()
 }
 
 // Each weight is to be tried with each shape. They're kept apart, since there may be millions.
 pub type Probes { pub readonly weights: List<Grams>, shapes: List<Parcel> }
 
+pub spec fn Probes.has(self, probe: Parcel) -> Bool {
+  @weights.has(probe.grams) and @shapes.has(Parcel { ..probe, grams: 1 })
+}
+
 pub fn Probes.new(rules: [Rule]) -> Probes {
-  sizes = values_around(rules, :size)
-  var shapes = Set<Parcel>()
-  for length in values_around(rules, :length) {
-    for size in sizes {
-      shapes.add(Parcel.at_least(1, length, size) else panic("the values are within the limits"))
-    }
+  // Every parcel that the depot takes has a probe that stands in for it.
+  claim every parcel: Parcel {
+    any probe: Parcel { result.has(probe) and stands_in(probe, parcel, rules) }
   }
 
-  Probes {
-    weights: values_around(rules, :weight).map(grams => Grams(grams)),
-    shapes: shapes.keys(),
+  weights = values_around(rules, :weight)
+  lengths = values_around(rules, :length)
+  sizes = values_around(rules, :size)
+  probes = Probes { weights: weights.map(grams => Grams(grams)), shapes: shapes_of(lengths, sizes) }
+
+  // The probe for a parcel is the smallest one that reaches the start of each of its bands.
+  prove every parcel: Parcel {
+    any probe: Parcel { probes.has(probe) and stands_in(probe, parcel, rules) }
+  } by {
+    spec grams = band_start(weights, parcel.grams)
+    spec length = band_start(lengths, parcel.length())
+    spec size = band_start(sizes, parcel.size())
+    spec probe = Parcel { ..least_shape(length, size), grams }
+    prove probes.has(probe)
+    prove length <= probe.length() <= parcel.length() and size <= probe.size() <= parcel.size()
+    band_is_unbroken(:weight, rules, weights, probe.grams, parcel.grams)
+    band_is_unbroken(:length, rules, lengths, probe.length(), parcel.length())
+    band_is_unbroken(:size, rules, sizes, probe.size(), parcel.size())
+    same_bands_stand_in(probe, parcel, rules)
   }
+
+  probes
+}
+
+fn shapes_of(lengths: [Int], sizes: [Int]) -> List<Parcel> {
+  proved require every length in lengths { Measure.length.limits.has(length) }
+  proved require every size in sizes { Measure.size.limits.has(size) }
+
+  claim every length in lengths {
+    every size in sizes { result.has(least_shape(length, size)) }
+  }
+
+  var shapes = Set<Parcel>()
+  for at, length in lengths {
+    invariant every done in lengths[..at] {
+      every size in sizes { shapes.has(least_shape(done, size)) }
+    }
+
+    shapes.extend(sizes.map(size => least_shape(length, size)))
+  }
+
+  shapes.keys()
+}
+
+fn least_shape(length: Int, size: Int) -> Parcel {
+  require Measure.length.limits.has(length), Measure.size.limits.has(size)
+  claim never panics
+
+  Parcel.at_least(1, length, size) else panic("the values are within the limits")
 }
 
 pub fn Probes.weighing(self, grams: Grams) -> List<Parcel> {
+  claim every probe: Parcel {
+    if @has(probe) and probe.grams == grams { result.has(probe) }
+  }
+
   @shapes.map(shape => Parcel { ..shape, grams })
+}
+
+// The greatest of the values that isn't above this one, or else 0.
+spec fn band_start(values: [Int], value: Int) -> Int {
+  claim every other in values { other > value or other <= result }
+  claim result == 0 or (values.has(result) and 0 < result <= value)
+
+  last = values.last() else return 0
+  max(band_start(values[..values.size - 1], value), if last <= value { last } else { 0 })
+}
+
+proof fn same_bands_stand_in(probe: Parcel, parcel: Parcel, rules: [Rule]) {
+  require is_in_one_band(:weight, rules, probe.grams, parcel.grams)
+  require is_in_one_band(:length, rules, probe.length(), parcel.length())
+  require is_in_one_band(:size, rules, probe.size(), parcel.size())
+
+  claim stands_in(probe, parcel, rules)
+}
+
+proof fn band_is_unbroken(measure: Measure, rules: [Rule], values: [Int], low: Int, high: Int) {
+  require has_thresholds(values, rules, measure), measure.limits.has(high)
+  require band_start(values, high) <= low <= high
+
+  claim is_in_one_band(measure, rules, low, high)
+}
+
+spec fn is_in_one_band(measure: Measure, rules: [Rule], first: Int, second: Int) -> Bool {
+  is_same_band(old_thresholds(measure), first, second) and every rule in rules {
+    span = rule.region.span(measure)
+    (first < span.from) == (second < span.from) and (first < span.until) == (second < span.until)
+  }
 }
