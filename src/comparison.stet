@@ -1,11 +1,13 @@
 // Hunts for parcels that the table and the old code price differently.
+part proofs/comparison
+
 import ./legacy { Invoice, Legacy }
 import ./money { Money, Price }
 import ./parcels { Parcel, Postcode }
-import ./probes { Probes }
+import ./probes { Probes, are_in_same_old_bands, is_priced_alike, stands_in }
 import ./quotes { Quote, Rule, Stop, cents_for, charges_for, is_reason, is_stopped }
 import ./regions { Shipment }
-import ./zones { UnknownZone, Zone, was_found_in }
+import ./zones { District, UnknownZone, Zone, was_asked_about, was_found_in, was_named }
 
 // One edit changes many parcels' prices, so differences are grouped by what's behind them.
 pub type Cause =
@@ -35,8 +37,12 @@ pub type Comparison {
   // Every example really has two different totals.
   claim every _, example in @examples { example.new_total != example.old_total }
 
+  // A difference is never counted without being shown.
+  claim @different >= 0 and (@different == 0) == @examples.is_empty()
+
 // What the cause says of the parcel is true, given the old code's invoice for it.
 spec fn explains(cause: Cause, rules: [Rule], shipment: Shipment, invoice: Invoice) -> Bool {
+  opaque
   match cause {
     :repriced(rule, old_price) => charges_for(rules, shipment).has(rule)
       and old_price == (invoice.lines.get(rule.surcharge.name) else 0)
@@ -49,6 +55,7 @@ spec fn explains(cause: Cause, rules: [Rule], shipment: Shipment, invoice: Invoi
 
 // The two totals are what the invoice and the table charge the example's parcel.
 spec fn has_true_totals(example: Example, rules: [Rule], invoice: Invoice) -> Bool {
+  opaque
   example.old_total.units == invoice.cents()
     and (example.new_total is none) == is_stopped(rules, example.shipment)
     and if example.new_total is some(total) { total.units == cents_for(rules, example.shipment) }
@@ -66,6 +73,50 @@ spec fn is_borne_out(cause: Cause, example: Example, rules: [Rule]) -> Bool {
   }
 }
 
+// If the table doesn't give the parcel the invoice's total, an example has a cause of that. Unless
+// the quote stops, every cause has one.
+spec fn is_noticed(
+  shipment: Shipment,
+  rules: [Rule],
+  invoice: Invoice,
+  examples: Examples,
+) -> Bool {
+  opaque
+  has_one = any cause: Cause {
+    examples.has(cause) and explains(cause, rules, shipment, invoice)
+  }
+
+  has_all = every cause: Cause {
+    if explains(cause, rules, shipment, invoice) { examples.has(cause) }
+  }
+
+  if is_stopped(rules, shipment) { return has_one }
+  cents_for(rules, shipment) == invoice.cents() or (has_one and has_all)
+}
+
+// The parcel's price was held against the invoice of one that's in the same bands of the old code.
+spec fn was_compared(
+  postcode: Postcode,
+  shipment: Shipment,
+  rules: [Rule],
+  examples: Examples,
+) -> Bool {
+  any Legacy.invoices(asked, batch) returned invoices {
+    asked == postcode and any at in 0..min(batch.size, invoices.size) {
+      are_in_same_old_bands(batch[at], shipment.parcel)
+        and is_noticed(shipment, rules, invoices[at], examples)
+    }
+  }
+}
+
+spec fn was_zone_compared(zone: Zone, rules: [Rule], examples: Examples) -> Bool {
+  any postcode: Postcode {
+    was_found_in(postcode, zone) and every parcel: Parcel {
+      was_compared(postcode, Shipment { zone, parcel }, rules, examples)
+    }
+  }
+}
+
 pub fn compare(rules: [Rule]) -> Comparison {
   // Each example has its postal code's zone, its real totals and a real cause.
   claim if succeeds {
@@ -74,9 +125,30 @@ pub fn compare(rules: [Rule]) -> Comparison {
     }
   }
 
+  // No changed price is missed, for any parcel in the zone of any postal code. That holds so long
+  // as the old code has one price for each zone and combination of bands.
+  claim if succeeds {
+    every number in 0..10_000 { was_asked_about(number) }
+  }
+
+  claim if succeeds {
+    every zone: Zone {
+      not was_named(zone) or was_zone_compared(zone, rules, result.examples)
+    }
+  }
+
   probes = Probes(rules)
+  districts = zones.districts()
   var comparison = Comparison {}
-  for district in zones.districts() {
+  for at, district in districts {
+    invariant every done in districts[..at] {
+      if done.zone is :known(zone) {
+        every parcel: Parcel {
+          was_compared(done.first, Shipment { zone, parcel }, rules, comparison.examples)
+        }
+      }
+    }
+
     invariant every cause, example in comparison.examples {
       was_found_in(example.postcode, example.shipment.zone) and is_borne_out(cause, example, rules)
     }
@@ -84,32 +156,30 @@ pub fn compare(rules: [Rule]) -> Comparison {
     match district.zone {
       :unknown(why) =>
         comparison.unpriced.push(Unpriced { first: district.first, last: district.last, why })
-      :known(zone) => {
-        comparison.add_postcode(rules, probes, district.first, zone)
-        if district.last != district.first {
-          comparison.add_postcode(rules, probes, district.last, zone)
-        }
-      }
+      :known(zone) => comparison.add_district(rules, probes, district, zone)
     }
   }
 
   comparison
 }
 
-// Each example was there before, or else it's borne out, and is for this postal code and zone.
-spec fn are_new_ones_real(
-  examples: Examples,
-  before: Examples,
+fn Comparison.add_district(
+  edit self,
   rules: [Rule],
-  postcode: Postcode,
+  probes: Probes,
+  district: District,
   zone: Zone,
-) -> Bool {
-  every cause, example in examples {
-    before.get(cause) == example
-      or (example.postcode == postcode
-        and example.shipment.zone == zone
-        and is_borne_out(cause, example, rules))
+) {
+  claim are_new_ones_real(@examples, old @examples, rules, [district.first, district.last], zone)
+  claim keeps_causes(@examples, old @examples)
+  claim if succeeds and probes.cover(rules) {
+    every parcel: Parcel {
+      was_compared(district.first, Shipment { zone, parcel }, rules, @examples)
+    }
   }
+
+  @add_postcode(rules, probes, district.first, zone)
+  if district.last != district.first { @add_postcode(rules, probes, district.last, zone) }
 }
 
 fn Comparison.add_postcode(
@@ -119,22 +189,65 @@ fn Comparison.add_postcode(
   postcode: Postcode,
   zone: Zone,
 ) {
-  claim are_new_ones_real(@examples, old @examples, rules, postcode, zone)
+  claim are_new_ones_real(@examples, old @examples, rules, [postcode], zone)
+  claim keeps_causes(@examples, old @examples)
+  claim if succeeds and probes.cover(rules) {
+    every parcel: Parcel {
+      was_compared(postcode, Shipment { zone, parcel }, rules, @examples)
+    }
+  }
 
-  for grams in probes.weights {
-    invariant are_new_ones_real(@examples, old @examples, rules, postcode, zone)
+  for at, grams in probes.weights {
+    invariant keeps_causes(@examples, old @examples)
+    invariant every parcel: Parcel {
+      every probe: Parcel {
+        if probes.has(probe)
+            and probes.weights[..at].has(probe.grams)
+            and stands_in(probe, parcel, rules) {
+          was_compared(postcode, Shipment { zone, parcel }, rules, @examples)
+        }
+      }
+    }
+
+    invariant are_new_ones_real(@examples, old @examples, rules, [postcode], zone)
 
     @add_batch(rules, probes.weighing(grams), postcode, zone)
   }
 }
 
 fn Comparison.add_batch(edit self, rules: [Rule], batch: [Parcel], postcode: Postcode, zone: Zone) {
-  claim are_new_ones_real(@examples, old @examples, rules, postcode, zone)
+  claim are_new_ones_real(@examples, old @examples, rules, [postcode], zone)
+  claim keeps_causes(@examples, old @examples)
+  claim if succeeds {
+    every parcel: Parcel {
+      every probe in batch {
+        if stands_in(probe, parcel, rules) {
+          was_compared(postcode, Shipment { zone, parcel }, rules, @examples)
+        }
+      }
+    }
+  }
 
-  for at, invoice in Legacy.invoices(postcode, batch) {
-    invariant are_new_ones_real(@examples, old @examples, rules, postcode, zone)
+  invoices = Legacy.invoices(postcode, batch)
+  for at, invoice in invoices {
+    invariant keeps_causes(@examples, old @examples)
+    invariant every done in 0..at {
+      is_noticed(Shipment { zone, parcel: batch[done] }, rules, invoices[done], @examples)
+    }
+
+    invariant are_new_ones_real(@examples, old @examples, rules, [postcode], zone)
 
     @add(rules, postcode, Shipment { zone, parcel: batch[at] }, invoice)
+  }
+
+  prove every parcel: Parcel {
+    every at in 0..batch.size {
+      if stands_in(batch[at], parcel, rules) {
+        is_noticed(Shipment { zone, parcel }, rules, invoices[at], @examples)
+      }
+    }
+  } by {
+    is_noticed_by_probe(batch[at], parcel, zone, rules, invoices[at], @examples)
   }
 }
 
@@ -153,6 +266,8 @@ fn Comparison.add(
         and explains(cause, rules, shipment, invoice))
   }
 
+  claim keeps_causes(@examples, old @examples) and is_noticed(shipment, rules, invoice, @examples)
+
   @tried += 1
   old_total = invoice.total()
   priced = quotes.quote(rules, shipment) catch stop {
@@ -170,6 +285,12 @@ fn Comparison.add(
   if priced.total() == old_total { return }
 
   found = causes(invoice, priced)
+  prove every cause: Cause {
+    if explains(cause, rules, shipment, invoice) { found.has(cause) }
+  } by {
+    cases cause
+  }
+
   @add_difference(found, Example {
     postcode,
     shipment,
@@ -186,6 +307,8 @@ fn Comparison.add_difference(edit self, found: [Cause], example: Example) {
   claim every cause, kept in @examples {
     (old @examples).get(cause) == kept or (found.has(cause) and kept == example)
   }
+
+  claim keeps_causes(@examples, old @examples) and every cause in found { @examples.has(cause) }
 
   @different += 1
   for cause in found {
@@ -204,6 +327,16 @@ fn causes(invoice: Invoice, priced: Quote) -> List<Cause> {
         and every rule in priced.charges { rule.surcharge.name != surcharge }
       :stopped(_) => false
     }
+  }
+
+  claim every rule in priced.charges {
+    old_price = invoice.price_of(rule.surcharge.name)
+    rule.price == old_price or result.has(:repriced(rule, old_price))
+  }
+
+  claim every surcharge, old_price in invoice.lines {
+    priced.charges.any(rule => rule.surcharge.name == surcharge)
+      or result.has(:dropped(surcharge, old_price))
   }
 
   var found = List<Cause>()

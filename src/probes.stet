@@ -3,7 +3,7 @@
 // Both give flat prices that only change at a threshold. So trying every combination of values
 // around the thresholds of both finds any difference between them.
 import ./parcels { Grams, Parcel }
-import ./quotes { Rule }
+import ./quotes { Rule, Stop, charges_for, is_reason, is_stopped }
 import ./regions { Measure, Shipment, is_inside }
 import ./zones { Zone }
 
@@ -24,6 +24,7 @@ spec fn is_same_band(limits: [Int], first: Int, second: Int) -> Bool {
 
 // No threshold of the old code is between the two parcels.
 pub spec fn are_in_same_old_bands(first: Parcel, second: Parcel) -> Bool {
+  opaque
   is_same_band(old_thresholds(:weight), first.grams, second.grams)
     and is_same_band(old_thresholds(:length), first.length(), second.length())
     and is_same_band(old_thresholds(:size), first.size(), second.size())
@@ -31,12 +32,33 @@ pub spec fn are_in_same_old_bands(first: Parcel, second: Parcel) -> Bool {
 
 // Neither the old code's thresholds nor any rule tells the probe from the parcel.
 pub spec fn stands_in(probe: Parcel, parcel: Parcel, rules: [Rule]) -> Bool {
+  opaque
+
+  claim if result { are_in_same_old_bands(probe, parcel) }
+
   are_in_same_old_bands(probe, parcel) and every rule in rules {
     every zone: Zone {
       is_inside(Shipment { zone, parcel: probe }, rule.region)
         == is_inside(Shipment { zone, parcel }, rule.region)
     }
   }
+}
+
+// A table treats a parcel just as it does the probe that stands in for it.
+pub proof fn is_priced_alike(probe: Shipment, shipment: Shipment, rules: [Rule]) {
+  require probe.zone == shipment.zone, stands_in(probe.parcel, shipment.parcel, rules)
+
+  claim charges_for(rules, probe) == charges_for(rules, shipment)
+  claim is_stopped(rules, probe) == is_stopped(rules, shipment)
+  claim every stop: Stop {
+    is_reason(stop, rules, probe) == is_reason(stop, rules, shipment)
+  }
+
+  prove every rule in rules {
+    is_inside(probe, rule.region) == is_inside(shipment, rule.region)
+  }
+
+  if rules.size > 0 { is_priced_alike(probe, shipment, rules[..rules.size - 1]) }
 }
 
 fn thresholds(rules: [Rule], measure: Measure) -> List<Int> {
@@ -95,11 +117,15 @@ pub spec fn Probes.has(self, probe: Parcel) -> Bool {
   @weights.has(probe.grams) and @shapes.has(Parcel { ..probe, grams: 1 })
 }
 
+pub spec fn Probes.cover(self, rules: [Rule]) -> Bool {
+  every parcel: Parcel {
+    any probe: Parcel { @has(probe) and stands_in(probe, parcel, rules) }
+  }
+}
+
 pub fn Probes.new(rules: [Rule]) -> Probes {
   // Every parcel that the depot takes has a probe that stands in for it.
-  claim every parcel: Parcel {
-    any probe: Parcel { result.has(probe) and stands_in(probe, parcel, rules) }
-  }
+  claim result.cover(rules)
 
   weights = values_around(rules, :weight)
   lengths = values_around(rules, :length)

@@ -38,6 +38,14 @@ pub spec fn was_found_in(postcode: Postcode, zone: Zone) -> Bool {
   any Legacy.zone_for(asked) returned answer { asked == postcode and answer == zone.old_name }
 }
 
+pub spec fn was_asked_about(number: Int) -> Bool {
+  any Legacy.zone_for(asked) returned _ { asked == number.zero_pad(4) }
+}
+
+pub spec fn was_named(zone: Zone) -> Bool {
+  any Legacy.zone_for(_) returned answer { answer == zone.old_name }
+}
+
 pub type Answer = known(Zone) | unknown(UnknownZone)
 
 // A run of postal codes for which the old lookup gives one answer.
@@ -54,8 +62,28 @@ pub fn districts() -> List<District> {
     }
   }
 
+  // No postal code is skipped, and no zone that the lookup names is left without a district.
+  claim if succeeds {
+    every number in 0..10_000 { was_asked_about(number) }
+  }
+
+  claim if succeeds {
+    every zone: Zone {
+      if was_named(zone) {
+        any district in result { district.zone == :known(zone) }
+      }
+    }
+  }
+
   var found = List<District>()
   for number in 0..10_000 {
+    invariant every done in 0..number { was_asked_about(done) }
+    invariant every zone: Zone {
+      if was_named(zone) {
+        any district in found { district.zone == :known(zone) }
+      }
+    }
+
     postcode = Postcode(number.zero_pad(4))
     zone = Answer.known(look_up(postcode)) catch UnknownZone(why) { Answer.unknown(why) }
     if edit found.last() is some(district) and district.zone == zone {
