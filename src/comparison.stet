@@ -126,7 +126,8 @@ pub fn compare(rules: [Rule]) -> Comparison {
   }
 
   // No changed price is missed, for any parcel in the zone of any postal code. That holds so long
-  // as the old code has one price for each zone and combination of bands.
+  // as the old code has one price for each zone and combination of bands, which test/old_bands.py
+  // checks.
   claim if succeeds {
     every number in 0..10_000 { was_asked_about(number) }
   }

@@ -8,7 +8,8 @@ import ./regions { Measure, Shipment, is_inside }
 import ./zones { Zone }
 
 // Here a threshold is the first value of a new band. These are read from legacy/depot.py, and are
-// needed because an edit may take one out of the table.
+// needed because an edit may take one out of the table. test/old_bands.py reads this list, and
+// checks that the old code has no others.
 fn old_thresholds(measure: Measure) -> List<Int> {
   match measure {
     :weight => [2001, 21_000, 31_500, 50_001]
