@@ -7,7 +7,7 @@ import ./audit
 import ./comparison
 import ./conditions { Kilograms }
 import ./parcels { Parcel, Postcode, Side }
-import ./quotes { Rule }
+import ./quotes { Rule, is_stopped }
 import ./regions { Shipment }
 import ./reports
 import ./tariffs
@@ -43,6 +43,15 @@ Sides is FromText {
   misfit = "must be three whole numbers from 1 to 270, such as 130x40x30"
 
   fn read(text: Str) -> Sides? {
+    // Each side is the number that was typed for it.
+    claim if result is some(sides) {
+      typed = text.parts('x')
+      typed.size == 3
+        and parsed_int(typed[0]) == sides.a
+        and parsed_int(typed[1]) == sides.b
+        and parsed_int(typed[2]) == sides.c
+    }
+
     [a, b, c] = text.split('x').list() else return none
     Sides { a: try read_side(a), b: try read_side(b), c: try read_side(c) }
   }
@@ -68,17 +77,40 @@ fn read_table(file: cli.File) -> List<Rule> {
 }
 
 fn print(text: Str) {
+  claim if succeeds { io.printed() == text.bytes }
+
   io.write_stdout(text) catch e {
     fail Failure { exit: :broken, message: "output was lost: {e}" }
   }
 }
 
+spec fn is_requested(parcel: Parcel, request: Request) -> Bool {
+  parcel.grams == request.weight.units
+    and (parcel.a, parcel.b, parcel.c) == (request.sides.a, request.sides.b, request.sides.c)
+}
+
 fn quote(rules: [Rule], request: Request) -> Exit {
-  // No price is shown without a known zone for this postal code, and a quote for that zone.
-  claim before print(_) {
+  // No price is shown without a known zone for this postal code, and a quote for that zone. What's
+  // shown is this table's quote for the parcel that was asked for.
+  claim before print(text) {
     any zones.look_up(postcode) returned zone {
-      postcode == request.postcode
-        and any quotes.quote(_, shipment) returned _ { shipment.zone == zone }
+      postcode == request.postcode and any quotes.quote(used, shipment) returned priced {
+        used == rules
+          and shipment.zone == zone
+          and is_requested(shipment.parcel, request)
+          and text == reports.quote(postcode, shipment, priced)
+      }
+    }
+  }
+
+  claim if succeeds { print.calls.size == 1 and result == :ok }
+
+  // A quote only stops for an unknown zone, or for a gap or a conflict that this parcel is in.
+  claim if fails Failure(failure) and failure.exit == :stopped {
+    zones.look_up failed zones.UnknownZone or any zones.look_up(_) returned zone {
+      every parcel: Parcel {
+        if is_requested(parcel, request) { is_stopped(rules, Shipment { zone, parcel }) }
+      }
     }
   }
 
@@ -98,18 +130,57 @@ fn quote(rules: [Rule], request: Request) -> Exit {
 }
 
 fn check(rules: [Rule]) -> Exit {
+  // The table passes exactly when it can price every parcel.
+  claim if succeeds {
+    (result == :ok) == every shipment: Shipment { not is_stopped(rules, shipment) }
+  }
+
+  claim before print(text) {
+    any audit.flaws(used) returned flaws { used == rules and text == reports.flaws(flaws) }
+  }
+
+  claim if succeeds { print.calls.size == 1 }
+
   found = audit.flaws(rules)
   print(reports.flaws(found))
   if found.is_empty() { :ok } else { :found }
 }
 
 fn compare(rules: [Rule]) -> Exit {
+  // The table passes exactly when there's no example to show.
+  claim if succeeds {
+    any comparison.compare(used) returned found {
+      used == rules and (result == :ok) == found.examples.is_empty()
+    }
+  }
+
+  claim before print(text) {
+    any comparison.compare(used) returned found {
+      used == rules and text == reports.differences(found)
+    }
+  }
+
+  claim if succeeds { print.calls.size == 1 }
+
   compared = comparison.compare(rules)
   print(reports.differences(compared))
   if compared.different == 0 { :ok } else { :found }
 }
 
+spec fn was_read(rules: [Rule]) -> Bool {
+  any tariffs.parse(_) returned parsed { parsed == rules }
+}
+
 fn run(command: Command) -> Exit {
+  claim before quote(rules, request) {
+    command is :quote(_, asked) and request == asked and was_read(rules)
+  }
+
+  claim before check(rules) { was_read(rules) }
+  claim before compare(rules) { was_read(rules) }
+  claim never uses print except [quote, check, compare]
+  claim never uses Stdout except [print]
+
   match command {
     :quote(file, request) => quote(read_table(file), request)
     :check(file) => check(read_table(file))

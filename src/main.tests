@@ -40,6 +40,30 @@ test "the largest parcel fits two oversize rules, and pays once" with scenarios 
     """))
 }
 
+test "a quote is for the parcel that was asked for, at its old price" (parcel: Parcel)
+    with scenarios {
+  (postcode, zone) =
+    each(("1999", "local"), ("7400", "mainland"), ("4417", "remote"), ("8499", "island"))
+  kg = "{parcel.grams / 1000}.{(parcel.grams % 1000).zero_pad(3)}".without_trailing_zeros()
+  cm = "{parcel.a}x{parcel.b}x{parcel.c}"
+  length = [parcel.a, parcel.b, parcel.c].sorted()[2]
+  size = parcel.a + parcel.b + parcel.c
+  invoice = Legacy.invoices(Postcode(postcode), [parcel])[0]
+
+  scenarios.run(main, autostart: false, files: [("t.csv", supplied())], () => {
+    answer = run_command("quote t.csv --to {postcode} --kg {kg} --cm {cm}")
+    lines = answer.stdout.lines()
+    expect answer.exit_code == 0
+    expect lines[0] == "{kg} kg, {cm} cm to {postcode} ({zone}): length {length} cm, size {size} cm"
+    expect lines[1..].map(line => line.words().list()[..2].join(" ")) == [
+      "weight {invoice.price_of("weight")}",
+      "size {invoice.price_of("size")}",
+      "area {invoice.price_of("area")}",
+      "total {invoice.total()}",
+    ]
+  })
+}
+
 test "a surcharge isn't paid twice for a no-break space in its name" with scenarios {
   tariff = header + "A,fuel levy,any,any,any,any,1,\nB,fuel\u{a0}levy,any,any,any,any,1,"
   expect_run(tariff, heavy_parcel, printed(0, """
