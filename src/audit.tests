@@ -1,4 +1,6 @@
+import random
 import ./conditions { describe }
+import ./money { Money }
 import ./parcels { Parcel }
 import ./regions { Span }
 import ./samples { edited, header, supplied }
@@ -89,6 +91,26 @@ test "a parcel is in a flaw exactly when its quote stops" (small: List<SmallRule
           _ = quotes.quote(rules, shipment) catch _ { is_stopped = true }
           expect is_stopped == found.any(flaw => flaw.region.has(shipment))
         }
+      }
+    }
+  }
+}
+
+fn total_or_none(rules: [Rule], shipment: Shipment) -> Money? {
+  priced = quotes.quote(rules, shipment) catch _ { return none }
+  priced.total()
+}
+
+test "the order of the rules never changes a price" (small: List<SmallRule>, seed: u64) {
+  rules = small.map(each_rule => each_rule.rule())
+  var shuffled = copy rules, rng = random.new(seed)
+  rng.shuffle(edit shuffled)
+
+  for zone in Zone.all {
+    for grams in 1..=4 {
+      for side in 1..=4 {
+        shipment = Shipment { zone, parcel: Parcel { grams, a: side, b: side, c: side } }
+        expect total_or_none(shuffled, shipment) == total_or_none(rules, shipment)
       }
     }
   }

@@ -3,7 +3,7 @@ import ./parcels { Parcel, Postcode }
 import ./regions { Shipment }
 import ./samples { header, supplied }
 import ./quotes
-import ./zones
+import ./zones { Zone }
 
 fn problem(text: Str) -> Text {
   _ = parse(text) catch e { return e.problem }
@@ -124,4 +124,52 @@ test "the supplied table gives the old prices at every length and size" {
   }
 
   expect_old_prices(one_in_each_zone[each(0..4)], batch)
+}
+
+// What README.md says that each word means.
+fn meets(value: Int, word: Str, limit: Int) -> Bool {
+  match word {
+    "from" => value >= limit
+    "over" => value > limit
+    "under" => value < limit
+    "up to" => value <= limit
+    else => panic("that isn't one of the words")
+  }
+}
+
+// The proofs start from rules that have been read, so this goes from a row's words to its parcels.
+test "a row fits just the parcels that its words describe" (shipment: Shipment, listed: Zone) {
+  parcel = shipment.parcel
+  values = [
+    parcel.grams,
+    [parcel.a, parcel.b, parcel.c].sorted()[2],
+    parcel.a + parcel.b + parcel.c,
+  ]
+  for column, value in values {
+    for word in ["from", "over", "under", "up to"] {
+      for limit in value - 1..=min(value + 1, [70_000, 270, 810][column]) {
+        number = if column == 0 { "{limit / 1000}.{(limit % 1000).zero_pad(3)}" } else { "{limit}" }
+        var cells: List<Text> = ["any", "any", "any"]
+        cells[column] = "{word} {number}"
+        rules = parse(header + "A,fuel,{listed.name},{cells.join(",")},1,") catch e {
+          expect e.problem == "row 2: no parcel can meet all its conditions"
+          expect not meets(value, word, limit)
+          continue
+        }
+
+        expect rules[0].region.has(shipment)
+          == (shipment.zone == listed and meets(value, word, limit))
+      }
+    }
+  }
+}
+
+test "every row becomes a rule with its own price" (first: Price, others: List<Price>) {
+  prices = [first] + others
+  var text: Text = header
+  for at, price in prices {
+    text += "R{at},fuel,any,any,any,any,{price.units / 100}.{(price.units % 100).zero_pad(2)},\n"
+  }
+
+  expect parse(text).map(rule => rule.price) == prices
 }
