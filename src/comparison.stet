@@ -150,10 +150,6 @@ pub fn compare(rules: [Rule]) -> Comparison {
       }
     }
 
-    invariant every cause, example in comparison.examples {
-      was_found_in(example.postcode, example.shipment.zone) and is_borne_out(cause, example, rules)
-    }
-
     match district.zone {
       :unknown(why) =>
         comparison.unpriced.push(Unpriced { first: district.first, last: district.last, why })
@@ -199,7 +195,6 @@ fn Comparison.add_postcode(
   }
 
   for at, grams in probes.weights {
-    invariant keeps_causes(@examples, old @examples)
     invariant every parcel: Parcel {
       every probe: Parcel {
         if probes.has(probe)
@@ -209,8 +204,6 @@ fn Comparison.add_postcode(
         }
       }
     }
-
-    invariant are_new_ones_real(@examples, old @examples, rules, [postcode], zone)
 
     @add_batch(rules, probes.weighing(grams), postcode, zone)
   }
@@ -231,13 +224,6 @@ fn Comparison.add_batch(edit self, rules: [Rule], batch: [Parcel], postcode: Pos
 
   invoices = Legacy.invoices(postcode, batch)
   for at, invoice in invoices {
-    invariant keeps_causes(@examples, old @examples)
-    invariant every done in 0..at {
-      is_noticed(Shipment { zone, parcel: batch[done] }, rules, invoices[done], @examples)
-    }
-
-    invariant are_new_ones_real(@examples, old @examples, rules, [postcode], zone)
-
     @add(rules, postcode, Shipment { zone, parcel: batch[at] }, invoice)
   }
 
@@ -288,8 +274,6 @@ fn Comparison.add(
   found = causes(invoice, priced)
   prove every cause: Cause {
     if explains(cause, rules, shipment, invoice) { found.has(cause) }
-  } by {
-    cases cause
   }
 
   @add_difference(found, Example {

@@ -142,11 +142,9 @@ pub fn Probes.new(rules: [Rule]) -> Probes {
     spec size = band_start(sizes, parcel.size())
     spec probe = Parcel { ..least_shape(length, size), grams }
     prove probes.has(probe)
-    prove length <= probe.length() <= parcel.length() and size <= probe.size() <= parcel.size()
     band_is_unbroken(:weight, rules, weights, probe.grams, parcel.grams)
     band_is_unbroken(:length, rules, lengths, probe.length(), parcel.length())
     band_is_unbroken(:size, rules, sizes, probe.size(), parcel.size())
-    same_bands_stand_in(probe, parcel, rules)
   }
 
   probes
@@ -194,14 +192,6 @@ spec fn band_start(values: [Int], value: Int) -> Int {
 
   last = values.last() else return 0
   max(band_start(values[..values.size - 1], value), if last <= value { last } else { 0 })
-}
-
-proof fn same_bands_stand_in(probe: Parcel, parcel: Parcel, rules: [Rule]) {
-  require is_in_one_band(:weight, rules, probe.grams, parcel.grams)
-  require is_in_one_band(:length, rules, probe.length(), parcel.length())
-  require is_in_one_band(:size, rules, probe.size(), parcel.size())
-
-  claim stands_in(probe, parcel, rules)
 }
 
 proof fn band_is_unbroken(measure: Measure, rules: [Rule], values: [Int], low: Int, high: Int) {

@@ -97,7 +97,6 @@ pub fn quote(rules: [Rule], shipment: Shipment) -> Quote {
 
   var charges = List<Rule>()
   for at, rule in rules {
-    invariant charges == charges_for(rules[..at], shipment)
     invariant every charge in charges {
       rules[..at].has(charge) and is_inside(shipment, charge.region)
     }

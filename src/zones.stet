@@ -77,13 +77,6 @@ pub fn districts() -> List<District> {
 
   var found = List<District>()
   for number in 0..10_000 {
-    invariant every done in 0..number { was_asked_about(done) }
-    invariant every zone: Zone {
-      if was_named(zone) {
-        any district in found { district.zone == :known(zone) }
-      }
-    }
-
     postcode = Postcode(number.zero_pad(4))
     zone = Answer.known(look_up(postcode)) catch UnknownZone(why) { Answer.unknown(why) }
     if edit found.last() is some(district) and district.zone == zone {

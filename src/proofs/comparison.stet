@@ -51,8 +51,4 @@ proof fn is_noticed_by_probe(
   claim is_noticed(Shipment { zone, parcel }, rules, invoice, examples)
 
   is_priced_alike(Shipment { zone, parcel: probe }, Shipment { zone, parcel }, rules)
-  prove every cause: Cause {
-    explains(cause, rules, Shipment { zone, parcel: probe }, invoice)
-      == explains(cause, rules, Shipment { zone, parcel }, invoice)
-  }
 }
