@@ -8,6 +8,9 @@
   the same parcel and have different prices. If their prices agree, the parcel pays once.
 - The spec doesn't say what a gap does to a quote. Here it stops it, so a parcel is only free of a
   surcharge if a rule says 0.00.
+- The spec doesn't say when two names are the same surcharge. Here they are if they read the same,
+  as the rules below spell out. Two that merely resemble each other, such as `toll` and `tolls`, are
+  both charged. Only a fixed list of names would stop that, and a clerk couldn't then add one.
 
 ## Rules that must always hold
 1. Nobody pays the same surcharge twice.

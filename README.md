@@ -54,7 +54,7 @@ where their prices agree, and are then charged once. Their order never changes a
 | Column | What to write |
 |-|-|
 | rule | A name that no other row has. |
-| surcharge | What the charge is for. A new name makes a new surcharge. |
+| surcharge | What the charge is for. A new name makes a new surcharge, though capitals, extra spaces and invisible characters don't count. |
 | zones | `any`, or some of `local mainland remote island`. |
 | weight_kg | `any`, or limits, to the gram. The depot takes up to 70 kg. |
 | length_cm | The same for the longest side, in whole centimeters. The depot takes up to 270. |
@@ -70,20 +70,51 @@ the first weight charge (W2), very heavy ones skip the charge for being long (S3
 go free (A2), and 7.00 plus 15% comes to 8.04 (A6).
 
 ## What's proved, and what isn't
-Proved, for any rules once they've been read, and any parcel:
-- No quote has two charges for surcharges of the same name.
-- Each charge is a rule that fits the parcel, no surcharge is left out, and the total is their sum.
-- A gap or a conflict stops a quote, and the gap or conflict that's named is real.
-- No quote is printed unless the old lookup gave a known zone for that postal code.
-- The regions that `check` finds hold exactly the parcels that meet a gap or a conflict.
+The proofs hold for any rules once they've been read, any parcel, and any answers from the Python.
+They start at the rules and the options, and stop at the values that src/reports.stet puts in words.
 
-Only tested:
-- The supplied table gives the old prices. The tests sweep every gram, every length and size, and
-  every postal code with a known zone, though not every combination of those.
-- `compare` finds every changed price. That relies on the list of the old code's thresholds in
-  src/probes.stet, which a test checks against the Python. It's proved that an example never has
-  two equal totals.
-- Reading the table and the options, treating "Fuel" and "fuel" as one name, and all the wording.
+**Proved of `quote`:**
+- No quote has two charges for one surcharge. Names that differ only in invisible characters, or in
+  the kind of space, are one surcharge.
+- Each charge is the first rule for its surcharge that fits the parcel, no surcharge is left out,
+  and the total is their sum.
+- The rules stop a quote exactly when the parcel is in a gap or a conflict, and the one that's named
+  is real. The only other reason for "no quote" is an unknown zone.
+- The quote that's printed is for the weight and sides that were asked for, in the zone that the old
+  lookup gave for that postal code. Without a known zone, none is printed.
 
-Nothing is proved about the Python. It runs in a sandbox, and its zones and amounts are checked on
-every call.
+**Proved of `check`:**
+- It passes a table exactly when no parcel is in a gap or a conflict.
+- Each flaw has a parcel in it, and the surcharge or the two rules that it names are at fault for
+  every parcel in it.
+- Every gap is found under its surcharge, and every conflict under its two rules, wherever they lie.
+
+**Proved of `compare`:**
+- An example's old total is that of the Python's invoice for that parcel and postal code. Its new
+  total is what the table charges there, or none if the quote stops. The two differ, and the cause
+  that's named is true of that parcel.
+- No changed price is missed, **so long as the old prices depend only on the zone and on the bands
+  listed in src/probes.stet.** Then, for any parcel to any postal code with a known zone, if its
+  total changes, each cause has an example. If its quote stops, one of the reasons has.
+- It passes a table exactly when it has no example to show.
+
+**Only tested:**
+- That condition on the old prices. test/old_bands.py runs the real Python on whole bands in place
+  of numbers, for every zone and combination of bands. It fails if the code looks at the postal code
+  itself, or at anything that differs within a band. It takes the Python to keep no state.
+- The supplied table gives the old prices. `compare` passes it, which with the above covers every
+  parcel's total. Other tests match each charge at every gram, every length and size, and every
+  postal code with a known zone, though not at every combination of those.
+- The other ways in which two names are one: capitals, extra spaces, dashes, apostrophes and forms
+  such as ligatures. Also the refusal of a name that could pass for another.
+- Reading the table and the options, apart from the three numbers in `--cm`.
+- That the rules' order never changes a price.
+- All the wording and the numbers as they're written out, `compare`'s counts, and the postal codes
+  that it lists as not compared.
+
+**Checked on every call:** the zones and amounts that the Python returns, that there's one invoice
+for each parcel, and that a changed total has a cause to name. Nothing is proved about the Python,
+which runs in a sandbox.
+
+**Not caught:** a word that's wholly in one alphabet and looks like a word in another, or a near
+miss such as `to11` for `toll`. Each is a surcharge of its own, with its own line on the quote.
