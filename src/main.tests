@@ -73,6 +73,16 @@ test "a surcharge isn't paid twice for a no-break space in its name" with scenar
     """))
 }
 
+test "a surcharge isn't paid twice for the kind of apostrophe in its name" with scenarios {
+  mark = each("\u{b4}", "\u{2bc}", "`")
+  tariff = header + "A,driver's help,any,any,any,any,1,\nB,driver{mark}s help,any,any,any,any,1,"
+  expect_run(tariff, heavy_parcel, printed(0, """
+    21.5 kg, 40x130x30 cm to 8100 (island): length 130 cm, size 200 cm
+    driver's help  1.00  A (row 2)  [any parcel]
+    total          1.00
+    """))
+}
+
 test "an unknown zone stops the quote" with scenarios {
   (postcode, why) = each(("9900", "the unknown zone \"FIELDPOST\""), ("0042", "no zone"))
   expect_run(
