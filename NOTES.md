@@ -25,8 +25,9 @@
 - A postal code is four digits. A parcel weighs at least a gram, and each side is at least 1 cm.
 - A zone from the old lookup has to be exactly LOCAL, MAINLAND, REMOTE or ISLAND. A new zone needs a
   change to the program, and not only to the table.
-- Capitals, extra spaces, invisible characters, the kind of space, dash or apostrophe, and forms such
-  as ligatures don't make a different surcharge. Any other spelling does.
+- Capitals, extra spaces, invisible characters, the kind of space, dash, apostrophe or quotation
+  mark, and forms such as ligatures don't make a different surcharge. Any other spelling does. An
+  accent that stands alone counts as an apostrophe. Single and double quotes differ.
 - A surcharge's name is refused if it has a character that can't be shown, or a word that mixes
   Latin, Greek or Cyrillic letters.
 - A table is refused whole, at its first mistake. That includes a blank condition, an extra column,

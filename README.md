@@ -105,8 +105,8 @@ They start at the rules and the options, and stop at the values that src/reports
 - The supplied table gives the old prices. `compare` passes it, which with the above covers every
   parcel's total. Other tests match each charge at every gram, every length and size, and every
   postal code with a known zone, though not at every combination of those.
-- The other ways in which two names are one: capitals, extra spaces, dashes, apostrophes and forms
-  such as ligatures. Also the refusal of a name that could pass for another.
+- The other ways in which two names are one: capitals, extra spaces, dashes, apostrophes, quotation
+  marks and forms such as ligatures. Also the refusal of a name that could pass for another.
 - Reading the table and the options, apart from the three numbers in `--cm`.
 - That the rules' order never changes a price.
 - All the wording and the numbers as they're written out, `compare`'s counts, and the postal codes

@@ -37,20 +37,37 @@ fn visible_chars(typed: Str) -> List<Char> {
   visible
 }
 
-// Evens out capitals, extra spaces, and forms such as ligatures and wide letters.
+// Evens out capitals, extra spaces, punctuation, and forms such as ligatures and wide letters.
 fn folded(chars: [Char]) -> Text {
-  key = unicode.name_key(unicode.nfkc(Text.from_chars(chars)))
-  plain = Text.from_chars(key.char_list().map(c => keyboard_form(c)))
-  plain.words().list().join(" ")
+  // The marks are replaced on both sides of NFKC, which breaks some of them up and makes others.
+  key = unicode.name_key(unicode.nfkc(with_keyboard_marks(chars)))
+  with_keyboard_marks(key.char_list()).words().list().join(" ")
 }
 
-// A spreadsheet curls apostrophes and lengthens hyphens as they're typed. U+2212 is the minus sign,
-// and U+2800 is the blank of braille.
+fn with_keyboard_marks(chars: [Char]) -> Text { Text.from_chars(chars.map(c => keyboard_form(c))) }
+
+// A spreadsheet curls quotes and lengthens hyphens as they're typed, and people use an accent key
+// for an apostrophe. test/marks.py checks these against the names that Unicode gives them.
 fn keyboard_form(c: Char) -> Char {
   match c {
-    '\u{2018}' | '\u{2019}' => '\''
-    '\u{2212}' => '-'
-    '\u{2800}' => ' '
+    // Apostrophes, single quotes and primes
+    '\u{2b9}' | '\u{2bb}'..='\u{2bd}' | '\u{55a}' | '\u{5f3}' | '\u{7f4}' | '\u{7f5}' => '\''
+    '\u{2018}'..='\u{201b}' | '\u{2032}' | '\u{2035}' | '\u{2039}' | '\u{203a}' => '\''
+    '\u{275b}' | '\u{275c}' | '\u{275f}' | '\u{a78b}' | '\u{a78c}' => '\''
+
+    // Accents that stand alone
+    '`' | '\u{b4}' | '\u{2ca}' | '\u{2cb}' | '\u{384}' => '\''
+    '\u{1fbd}' | '\u{1fbf}' | '\u{1ffd}' | '\u{1ffe}' => '\''
+
+    // Double quotes and primes
+    '\u{ab}' | '\u{bb}' | '\u{2ba}' | '\u{2dd}' | '\u{2ee}' | '\u{5f4}' => '"'
+    '\u{201c}'..='\u{201f}' | '\u{2033}' | '\u{2036}' | '\u{275d}' | '\u{275e}' | '\u{2760}' => '"'
+    '\u{2e42}' | '\u{301d}'..='\u{301f}' | '\u{1f676}'..='\u{1f678}' => '"'
+
+    // Minus signs, and the dashes that Unicode doesn't class as dashes
+    '\u{2d7}' | '\u{2043}' | '\u{2053}' | '\u{2212}' | '\u{2796}' => '-'
+
+    '\u{2800}' => ' '  // This is the blank of braille.
     else => if unicode.category(c) is :dash_punctuation { '-' } else { c }
   }
 }
