@@ -83,6 +83,14 @@ test "a surcharge isn't paid twice for the kind of apostrophe in its name" with 
     """))
 }
 
+test "a surcharge isn't paid twice for being in Turkish capitals" with scenarios {
+  (small, capitals) = each(("kıyı", "KIYI"), ("iade", "İADE"))
+  tariff = header + "A,{small},any,any,any,any,1,\nB,{capitals},any,any,any,any,1,"
+  scenarios.run(main, autostart: false, files: [("t.csv", tariff)], () => {
+    expect run_command(heavy_parcel).stdout.ends_with("\ntotal  1.00\n")
+  })
+}
+
 test "an unknown zone stops the quote" with scenarios {
   (postcode, why) = each(("9900", "the unknown zone \"FIELDPOST\""), ("0042", "no zone"))
   expect_run(
