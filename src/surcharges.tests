@@ -18,6 +18,25 @@ test "names that look the same are one surcharge" {
   expect Surcharge(typed).name == name
 }
 
+fn is_one_in_any_case(letter: Char) -> Bool {
+  // An accent may join one case of a letter and not the other.
+  accented = unicode.nfd("{letter}\u{301}")
+  pairs: List<(Text, Text)> = [
+    ("{letter}", "{unicode.upper_char(letter)}"),
+    ("{letter}", "{unicode.lower_char(letter)}"),
+    ("{letter}", "{unicode.title_char(letter)}"),
+    (accented, unicode.upper(accented)),
+    (accented, unicode.lower(accented)),
+  ]
+
+  pairs.all(((typed, other)) => typed == other or Surcharge(typed) == Surcharge(other))
+}
+
+test "no letter makes a second surcharge in another case" {
+  chars = List.filled_by(0x20000, code => u32(code)).filter_map(code => Char.of(code))
+  expect chars.filter(c => not is_one_in_any_case(c)) == []
+}
+
 test "names that read differently stay apart" {
   names = ["fuel levy", "fuellevy", "fuel-levy", "fuel levy 2", "peage", "p\u{e9}age"]
   expect Set.of(names.map(name => Surcharge(name))).size == names.size
