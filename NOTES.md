@@ -28,6 +28,8 @@
 - Capitals, extra spaces, invisible characters, the kind of space, dash, apostrophe or quotation
   mark, and forms such as ligatures don't make a different surcharge. Any other spelling does. An
   accent that stands alone counts as an apostrophe. Single and double quotes differ.
+- A surcharge is shown under that evened-out name, in small letters. So ß is shown as ss, and the
+  Turkish ı as i.
 - A surcharge's name is refused if it has a character that can't be shown, or a word that mixes
   Latin, Greek or Cyrillic letters.
 - A table is refused whole, at its first mistake. That includes a blank condition, an extra column,

@@ -40,8 +40,14 @@ fn visible_chars(typed: Str) -> List<Char> {
 // Evens out capitals, extra spaces, punctuation, and forms such as ligatures and wide letters.
 fn folded(chars: [Char]) -> Text {
   // The marks are replaced on both sides of NFKC, which breaks some of them up and makes others.
-  key = unicode.name_key(unicode.nfkc(with_keyboard_marks(chars)))
+  key = caseless(unicode.nfkc(with_keyboard_marks(chars)))
   with_keyboard_marks(key.char_list()).words().list().join(" ")
+}
+
+// Turkish pairs I with ı and İ with i, where others pair I with i. So all four have to be one.
+fn caseless(name: Str) -> Text {
+  letters = unicode.nfd(unicode.name_key(name))
+  unicode.nfc(letters.replace("ı", "i").replace("i\u{307}", "i"))
 }
 
 fn with_keyboard_marks(chars: [Char]) -> Text { Text.from_chars(chars.map(c => keyboard_form(c))) }
