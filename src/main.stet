@@ -7,7 +7,7 @@ import ./audit
 import ./comparison
 import ./conditions { Kilograms }
 import ./parcels { Parcel, Postcode, Side }
-import ./quotes { Rule, is_stopped }
+import ./quotes { Rule, Stop, is_reason, is_stopped }
 import ./regions { Shipment }
 import ./reports
 import ./tariffs
@@ -89,6 +89,14 @@ spec fn is_requested(parcel: Parcel, request: Request) -> Bool {
     and (parcel.a, parcel.b, parcel.c) == (request.sides.a, request.sides.b, request.sides.c)
 }
 
+spec fn stops_request(stop: Stop, rules: [Rule], request: Request) -> Bool {
+  any zones.look_up(postcode) returned zone {
+    postcode == request.postcode and every parcel: Parcel {
+      if is_requested(parcel, request) { is_reason(stop, rules, Shipment { zone, parcel }) }
+    }
+  }
+}
+
 fn quote(rules: [Rule], request: Request) -> Exit {
   // No price is shown without a known zone for this postal code, and a quote for that zone. What's
   // shown is this table's quote for the parcel that was asked for.
@@ -105,14 +113,16 @@ fn quote(rules: [Rule], request: Request) -> Exit {
 
   claim if succeeds { print.calls.size == 1 and result == :ok }
 
-  // A quote only stops for an unknown zone, or for a gap or a conflict that this parcel is in.
+  // A quote only stops for an unknown zone, or for a gap or a conflict that this parcel is in,
+  // which is the one that's named. It isn't refused in any other way.
   claim if fails Failure(failure) and failure.exit == :stopped {
-    zones.look_up failed zones.UnknownZone or any zones.look_up(_) returned zone {
-      every parcel: Parcel {
-        if is_requested(parcel, request) { is_stopped(rules, Shipment { zone, parcel }) }
-      }
+    zones.look_up(postcode: request.postcode) failed zones.UnknownZone or any stop: Stop {
+      stops_request(stop, rules, request)
+        and failure.message == "no quote: {reports.stop_reason(stop)}"
     }
   }
+
+  claim if fails Failure(failure) and failure.exit != :stopped { print failed Failure }
 
   zone = zones.look_up(request.postcode) catch zones.UnknownZone(e) {
     fail Failure { exit: :stopped, message: "no quote: {e} for {request.postcode}" }
@@ -140,6 +150,7 @@ fn check(rules: [Rule]) -> Exit {
   }
 
   claim if succeeds { print.calls.size == 1 }
+  claim if fails Failure(_) { print failed Failure }
 
   found = audit.flaws(rules)
   print(reports.flaws(found))
@@ -161,6 +172,7 @@ fn compare(rules: [Rule]) -> Exit {
   }
 
   claim if succeeds { print.calls.size == 1 }
+  claim if fails Failure(_) { print failed Failure }
 
   compared = comparison.compare(rules)
   print(reports.differences(compared))
@@ -178,6 +190,14 @@ fn run(command: Command) -> Exit {
 
   claim before check(rules) { was_read(rules) }
   claim before compare(rules) { was_read(rules) }
+  claim if succeeds {
+    match command {
+      :quote(_, _) => any quote(_, _) returned exit { result == exit }
+      :check(_) => any check(_) returned exit { result == exit }
+      :compare(_) => any compare(_) returned exit { result == exit }
+    }
+  }
+
   claim never uses print except [quote, check, compare]
   claim never uses Stdout except [print]
 
