@@ -40,9 +40,12 @@ pub type Comparison {
   // A difference is never counted without being shown.
   claim @different >= 0 and (@different == 0) == @examples.is_empty()
 
-// What the cause says of the parcel is true, given the old code's invoice for it.
+// What the cause says of the parcel is true, given the old code's invoice for it. If its quote
+// stops, only a reason for that will do.
 spec fn explains(cause: Cause, rules: [Rule], shipment: Shipment, invoice: Invoice) -> Bool {
   opaque
+  if is_stopped(rules, shipment) and cause is not :stopped(_) { return false }
+
   match cause {
     :repriced(rule, old_price) => charges_for(rules, shipment).has(rule)
       and old_price == (invoice.lines.get(rule.surcharge.name) else 0)
