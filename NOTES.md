@@ -9,8 +9,16 @@
 - The spec doesn't say what a gap does to a quote. Here it stops it, so a parcel is only free of a
   surcharge if a rule says 0.00.
 - The spec doesn't say when two names are the same surcharge. Here they are if they read the same,
-  as the rules below spell out. Two that merely resemble each other, such as `toll` and `tolls`, are
-  both charged. Only a fixed list of names would stop that, and a clerk couldn't then add one.
+  as the rules below spell out. Two that merely resemble each other, such as `toll` and `tolls`, or
+  `two-man` and `two man`, are both charged. `check` only notices if one of them leaves a gap. Should
+  the table have to list its surcharges apart from its rules? A slip in a name would then be refused.
+- The spec doesn't say whether a table may leave out one of the old surcharges. Here it may. So a
+  table that has lost all its area rows passes `check`, and quotes less with no warning. Only
+  `compare` shows it. A list of the surcharges would catch this too.
+- The spec asks for parcels around every threshold, and doesn't say in which combinations. Here
+  `compare` tries them all, which takes minutes on a finely banded table (README.md has times).
+  Stepping around one measure at a time, at one postal code for each zone, would try far fewer. It
+  would find the same changes, but only while the old prices are flat within their bands.
 
 ## Rules that must always hold
 1. Nobody pays the same surcharge twice.
@@ -38,4 +46,5 @@
 - A gap or a conflict only stops the quotes of the parcels in it.
 - Where rules with the same price overlap, the quote cites the first.
 - `compare` goes by totals, so renaming a surcharge, or two edits that cancel out, is no difference.
-  A parcel that can no longer be quoted is one.
+  A parcel that can no longer be quoted is one. Where another edit does change a parcel's total, a
+  renamed surcharge is listed too, as one that's gone and one that's new.

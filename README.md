@@ -41,10 +41,12 @@ cause of a difference.
     Different: 1,488 of the 21,080 parcels tried.
 
 That takes under a second. The combinations multiply, so 70 weight bands with 10 each of length and
-size make 4 million parcels and take about half a minute.
+size make 4 million parcels and take about half a minute. With 140 weight bands and 27 each of length
+and size, it's 39 million parcels and about seven minutes, with nothing printed until the end.
 
 The exit code is 1 if a quote stops or something is found, 2 for a bad option or table, and 3 if the
-old code fails or output is lost.
+old code raises an error or output is lost. It's 101 if the Python dies, or answers with the wrong
+type of value, such as a number for a zone.
 
 ## The table
 It's a CSV file in UTF-8, with commas between cells and points in numbers. Each row is a rule. Every
@@ -109,12 +111,16 @@ They start at the rules and the options, and stop at the values that src/reports
   marks and forms such as ligatures. Also the refusal of a name that could pass for another.
 - Reading the table and the options, apart from the three numbers in `--cm`.
 - That the rules' order never changes a price.
-- All the wording and the numbers as they're written out, `compare`'s counts, and the postal codes
-  that it lists as not compared.
+- That `compare` tries both ends of a zone's postal codes, and goes just below and just above each
+  threshold. The proof needs only one postal code for each zone, and one parcel in each combination
+  of bands.
+- The exit codes, and all the wording and the numbers as they're written out.
+- `compare`'s counts, and the postal codes that it lists as not compared.
 
 **Checked on every call:** the zones and amounts that the Python returns, that there's one invoice
 for each parcel, and that a changed total has a cause to name. Nothing is proved about the Python,
 which runs in a sandbox.
 
-**Not caught:** a word that's wholly in one alphabet and looks like a word in another, or a near
-miss such as `to11` for `toll`. Each is a surcharge of its own, with its own line on the quote.
+**Not caught:** a near miss such as `to11` for `toll`, or `two man` for `two-man`. Nor is a look-alike
+letter, unless its word mixes Latin, Greek or Cyrillic. Each such name is a surcharge of its own,
+with its own line on the quote, so a parcel may pay both.
