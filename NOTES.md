@@ -1,24 +1,7 @@
 # Notes
 
 ## Open questions
-- The old code prices a postal code in an unknown zone as if it were on the mainland. The spec asks
-  both for the old prices and for an unknown zone to stop the quote. Stopping wins, and `compare`
-  lists those postal codes without counting them as changed prices.
-- The spec doesn't say when two rules conflict. Here they do if they're for the same surcharge, fit
-  the same parcel and have different prices. If their prices agree, the parcel pays once.
-- The spec doesn't say what a gap does to a quote. Here it stops it, so a parcel is only free of a
-  surcharge if a rule says 0.00.
-- The spec doesn't say when two names are the same surcharge. Here they are if they read the same,
-  as the rules below spell out. Two that merely resemble each other, such as `toll` and `tolls`, or
-  `two-man` and `two man`, are both charged. `check` only notices if one of them leaves a gap. Should
-  the table have to list its surcharges apart from its rules? A slip in a name would then be refused.
-- The spec doesn't say whether a table may leave out one of the old surcharges. Here it may. So a
-  table that has lost all its area rows passes `check`, and quotes less with no warning. Only
-  `compare` shows it. A list of the surcharges would catch this too.
-- The spec asks for parcels around every threshold, and doesn't say in which combinations. Here
-  `compare` tries them all, which takes minutes on a finely banded table (README.md has times).
-  Stepping around one measure at a time, at one postal code for each zone, would try far fewer. It
-  would find the same changes, but only while the old prices are flat within their bands.
+None.
 
 ## Rules that must always hold
 1. Nobody pays the same surcharge twice.
@@ -28,11 +11,22 @@
 4. The supplied table gives the old prices, to the cent.
 5. If my edit changes a price, I'm shown a parcel with both totals.
 6. If the check finds nothing, the table can price every parcel. What it does find is real.
+7. I'm never charged a surcharge that the table doesn't list, and every quote has exactly one line
+   for each that it does.
+8. Once it has the right list, a table gives every answer that it gave before lists were needed,
+   apart from row numbers that the list has moved and the names `surcharges` and `total`.
 
 ## Other rules
 - A postal code is four digits. A parcel weighs at least a gram, and each side is at least 1 cm.
 - A zone from the old lookup has to be exactly LOCAL, MAINLAND, REMOTE or ISLAND. A new zone needs a
   change to the program, and not only to the table.
+- An unknown zone stops a quote, though the old code prices it as the mainland. `compare` lists those
+  postal codes without counting them as changed prices.
+- Two rules conflict only if they're for the same surcharge, fit the same parcel and have different
+  prices.
+- A gap stops a quote, so a parcel is only free of a surcharge if a rule says 0.00.
+- A table has one row that lists its surcharges. It's refused if the list is missing or malformed,
+  if a rule's surcharge isn't listed, or if a listed one has no rule. No surcharge is named `total`.
 - Capitals, extra spaces, invisible characters, the kind of space, dash, apostrophe or quotation
   mark, and forms such as ligatures don't make a different surcharge. Any other spelling does. An
   accent that stands alone counts as an apostrophe. Single and double quotes differ.
@@ -41,10 +35,12 @@
 - A surcharge's name is refused if it has a character that can't be shown, or a word that mixes
   Latin, Greek or Cyrillic letters.
 - A table is refused whole, at its first mistake. That includes a blank condition, an extra column,
-  no rules, a limit beyond what the depot takes, and a rule that no parcel could meet.
+  no rules, a limit beyond what the depot takes, and a rule that no parcel could meet. A mistake
+  within a row comes before a mismatch between the rules and the list.
 - A price is from 0.00 to a billion, in whole cents. No number is ever rounded.
 - A gap or a conflict only stops the quotes of the parcels in it.
 - Where rules with the same price overlap, the quote cites the first.
+- `compare` tries every combination of thresholds, however long that takes.
 - `compare` goes by totals, so renaming a surcharge, or two edits that cancel out, is no difference.
   A parcel that can no longer be quoted is one. Where another edit does change a parcel's total, a
   renamed surcharge is listed too, as one that's gone and one that's new.
