@@ -15,3 +15,4 @@ A3,area,remote,over 2,any,any,3.50,Remote and too heavy for the mail van
 A4,area,remote,any,over 60,any,3.50,Remote and too long for the mail van
 A5,area,island,under 21,any,any,7.00,Ferry
 A6,area,island,from 21,any,any,8.04,Ferry for a heavy parcel
+surcharges,weight; size; area,,,,,,

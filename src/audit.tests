@@ -8,7 +8,7 @@ import ./tariffs
 import ./zones { Zone }
 
 fn found_in(tariff: Str) -> List<Text> {
-  flaws(tariffs.parse(tariff)).map(flaw => match flaw.stop {
+  flaws(tariffs.parse(tariff).rules).map(flaw => match flaw.stop {
     :gap(surcharge) => "{surcharge}: {describe(flaw.region)}"
     :conflict(first, second) => "{first.name} and {second.name}: {describe(flaw.region)}"
   })

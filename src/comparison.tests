@@ -3,7 +3,7 @@ import ./tariffs
 
 // Lists each cause, with its example's weight in grams, length, postal code and totals.
 fn differences(tariff: Str) -> List<Text> {
-  compare(tariffs.parse(tariff)).examples.map((cause, example) => {
+  compare(tariffs.parse(tariff).rules).examples.map((cause, example) => {
     name = match cause {
       :repriced(rule, _) => rule.name
       :dropped(surcharge, _) => "no {surcharge}"
@@ -20,7 +20,7 @@ test "the supplied table has no differences" { expect differences(supplied()).is
 
 test "a cent on any one rule is found, and put down to that rule" {
   set_time_limit(120s)
-  var rules = tariffs.parse(supplied())
+  var rules = tariffs.parse(supplied()).rules
   at = each(0..16)
   expect rules.size == 16
   rules[at].price += 0.01

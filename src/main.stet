@@ -10,7 +10,7 @@ import ./parcels { Parcel, Postcode, Side }
 import ./quotes { Rule, Stop, is_reason, is_stopped }
 import ./regions { Shipment }
 import ./reports
-import ./tariffs
+import ./tariffs { Tariff }
 import ./zones
 
 // Prices parcel surcharges from a decision table, a CSV file such as tariff.csv.
@@ -69,7 +69,7 @@ table Exit  | code: u8 {
 
 data Failure { exit: Exit, message: Text }
 
-fn read_table(file: cli.File) -> List<Rule> {
+fn read_table(file: cli.File) -> Tariff {
   text = io.read_text(file.path()) catch e { fail Failure { exit: :bad_input, message: "{e}" } }
   tariffs.parse(text) catch e {
     fail Failure { exit: :bad_input, message: "{file}: {e.problem}" }
@@ -180,7 +180,7 @@ fn compare(rules: [Rule]) -> Exit {
 }
 
 spec fn was_read(rules: [Rule]) -> Bool {
-  any tariffs.parse(_) returned parsed { parsed == rules }
+  any tariffs.parse(_) returned parsed { parsed.rules == rules }
 }
 
 fn run(command: Command) -> Exit {
@@ -202,9 +202,9 @@ fn run(command: Command) -> Exit {
   claim never uses Stdout except [print]
 
   match command {
-    :quote(file, request) => quote(read_table(file), request)
-    :check(file) => check(read_table(file))
-    :compare(file) => compare(read_table(file))
+    :quote(file, request) => quote(read_table(file).rules, request)
+    :check(file) => check(read_table(file).rules)
+    :compare(file) => compare(read_table(file).rules)
   }
 }
 

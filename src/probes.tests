@@ -6,7 +6,8 @@ import ./surcharges { Surcharge }
 import ./tariffs
 
 test "each threshold is tried at, just below and just above its number" {
-  probes = Probes(tariffs.parse(header + "A,fuel,any,over 5 under 9,from 90 up to 150,over 400,1,"))
+  tariff = header + "A,fuel,any,over 5 under 9,from 90 up to 150,over 400,1,"
+  probes = Probes(tariffs.parse(tariff).rules)
   step = each(-1, 0, 1)
 
   // The table's own come first, and then the old code's.

@@ -11,24 +11,40 @@ type Column = rule | surcharge | zones | weight_kg | length_cm | size_cm | price
 
 pub data InvalidTable { problem: Text }
 
-pub fn parse(text: Str) -> List<Rule> {
-  rules = read_rules(text) catch csv.ParseError(e) { fail InvalidTable { problem: "{e}" } }
-  if rules.is_empty() { fail InvalidTable { problem: "the table has no rules" } }
-  rules
+// The surcharges are those that the table lists. Their order means nothing.
+pub type Tariff { pub readonly surcharges: Set<Surcharge>, pub readonly rules: List<Rule> }
+
+// The row that lists the surcharges has this in place of a rule's name.
+const list_name = "surcharges"
+
+data ListRow { row: Int, surcharges: Set<Surcharge> }
+
+pub fn parse(text: Str) -> Tariff {
+  read_tariff(text) catch csv.ParseError(e) { fail InvalidTable { problem: "{e}" } }
 }
 
-fn read_rules(text: Str) -> List<Rule> {
+fn read_tariff(text: Str) -> Tariff {
   var reader = csv.named_reader(text, ',')
   reader.rename_columns(name => unicode.name_key(name))
   check_header(reader.names)
 
   var rules = List<Rule>(), rows_by_name = Map<Text, Int>()
+  var list: ListRow? = none
   while reader.next() {
     // A spreadsheet saves an empty row as a line of commas.
     if reader.row.all(each => each.is_blank()) { continue }
 
+    key = unicode.name_key(cell(reader, :rule))
+    if key == list_name {
+      if list is some(first) {
+        fail invalid_cell(reader, :rule, "row {first.row} already lists the surcharges")
+      }
+
+      list = read_list(reader)
+      continue
+    }
+
     rule = read_rule(reader)
-    key = unicode.name_key(rule.name)
     if rows_by_name.get(key) is some(row) {
       fail invalid_cell(reader, :rule, "row {row} already has the name \"{rule.name}\"")
     }
@@ -37,7 +53,8 @@ fn read_rules(text: Str) -> List<Rule> {
     rules.push(rule)
   }
 
-  rules
+  if rules.is_empty() { fail InvalidTable { problem: "the table has no rules" } }
+  Tariff { surcharges: list?.surcharges else Set(), rules }
 }
 
 // An extra column is refused too, since a clerk may take it for a condition that's obeyed.
@@ -48,13 +65,28 @@ fn check_header(names: [Text]) {
   }
 }
 
+fn read_list(reader: csv.Reader) -> ListRow {
+  for column in Column.all {
+    if column is :rule | :surcharge | :reason or cell(reader, column).is_empty() { continue }
+    fail invalid_cell(reader, column, "it has to be blank, since this row lists the surcharges")
+  }
+
+  var listed = Set<Surcharge>()
+  for typed in cell(reader, :surcharge).split(';') {
+    surcharge = read_surcharge(reader, typed)
+    if not listed.add(surcharge) {
+      fail invalid_cell(reader, :surcharge, "\"{surcharge}\" is listed twice")
+    }
+  }
+
+  ListRow { row: reader.row_number, surcharges: listed }
+}
+
 fn read_rule(reader: csv.Reader) -> Rule {
   name = cell(reader, :rule)
   if name.is_empty() { fail invalid_cell(reader, :rule, "it needs a name") }
 
-  surcharge = Surcharge(cell(reader, :surcharge))
-  if surcharge.problem() is some(problem) { fail invalid_cell(reader, :surcharge, problem) }
-
+  surcharge = read_surcharge(reader, cell(reader, :surcharge))
   region = Region {
     zones: parse_zones(cell(reader, :zones)) catch e {
       fail invalid_cell(reader, :zones, e.problem)
@@ -70,6 +102,12 @@ fn read_rule(reader: csv.Reader) -> Rule {
 
   price = read_price(reader)
   Rule { name, row: reader.row_number, surcharge, region, price, reason: cell(reader, :reason) }
+}
+
+fn read_surcharge(reader: csv.Reader, typed: Str) -> Surcharge {
+  surcharge = Surcharge(typed)
+  if surcharge.problem() is some(problem) { fail invalid_cell(reader, :surcharge, problem) }
+  surcharge
 }
 
 fn read_span(reader: csv.Reader, column: Column, measure: Measure) -> Span {

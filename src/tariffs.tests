@@ -1,7 +1,7 @@
 import ./legacy { Legacy }
 import ./parcels { Parcel, Postcode }
 import ./regions { Shipment }
-import ./samples { header, supplied }
+import ./samples { edited, header, supplied }
 import ./quotes
 import ./zones { Zone }
 
@@ -18,7 +18,7 @@ test "a row becomes a rule" {
     size: Span { from: 9, until: 811 },
   }
 
-  expect parse(header + "A,area,remote,over 2,up to 60,from 9,3.5,\"Far, far away\"") == [
+  expect parse(header + "A,area,remote,over 2,up to 60,from 9,3.5,\"Far, far away\"").rules == [
     Rule {
       name: "A",
       row: 2,
@@ -33,7 +33,7 @@ test "a row becomes a rule" {
 test "a spreadsheet's marks, empty rows and order of columns are accepted" {
   text = "\u{feff}Price,Rule,surcharge,zones,weight_kg,length_cm,size_cm,reason\r\n"
     + ",,,,,,,\r\n\r\n 2 ,F,fuel,any,any,any,any,\r\n"
-  expect parse(text) == [
+  expect parse(text).rules == [
     Rule {
       name: "F",
       row: 4,
@@ -46,8 +46,8 @@ test "a spreadsheet's marks, empty rows and order of columns are accepted" {
 }
 
 test "a surcharge isn't paid twice for being spelled two ways" (shipment: Shipment) {
-  rules = parse(header + "A,Fuel levy,any,any,any,any,1,\nB, FUEL  levy\u{a0},any,any,any,any,1,")
-  expect quotes.quote(rules, shipment).total() == 1.00
+  tariff = parse(header + "A,Fuel levy,any,any,any,any,1,\nB, FUEL  levy\u{a0},any,any,any,any,1,")
+  expect quotes.quote(tariff.rules, shipment).total() == 1.00
 }
 
 test "a mistake is reported with its place" {
@@ -74,6 +74,55 @@ test "a table with the wrong shape is refused" {
   expect problem(header + "A,fuel,any,any,any,any,4,50,").contains("line 2")
 }
 
+const supplied_list = "surcharges,weight; size; area,,,,,,"
+
+test "the list's names are read as a rule's are, and it may have a note" {
+  list = " SurCharges ,AREA ;\u{a0}si\u{200b}ze;\u{ff57}eight, ,\u{a0},,,,Agreed for this year"
+  expect parse(edited(supplied_list, list)) == parse(supplied())
+  expect parse(supplied()).surcharges.map(each_one => each_one.name) == ["weight", "size", "area"]
+}
+
+test "wherever the list is, it only moves the rules below it down a row" {
+  at = each(1..=17)
+  var lines = supplied().lines()[..17].map(line => "{line}\n")
+  lines.insert(at, "surcharges,area; weight; size,,,,,,\n")
+  moved = parse(supplied()).rules.map(rule => {
+    Rule { ..rule, row: if rule.row > at { rule.row + 1 } else { rule.row } }
+  })
+
+  expect parse(lines.join("")).rules == moved
+}
+
+test "a mistake in the list's names is reported with its row" {
+  (names, why) = each(
+    ("", "it needs a name"),
+    ("weight; size; area;", "it needs a name"),
+    ("weight; \u{200b}; size; area", "it needs a name"),
+    ("weight; size; area; Size", "\"size\" is listed twice"),
+    ("weight; size; area\u{1b}", "it has a character that can't be shown"),
+    ("\u{430}rea", "\"\u{430}rea\" mixes Latin, Greek or Cyrillic letters, which can look alike"),
+  )
+  expect problem(edited("weight; size; area", names)) == "row 18, surcharge: {why}"
+}
+
+test "the list can't have a condition or a price, so no rule can have its name" {
+  (cells, column) = each(
+    ("any,,,,", "zones"),
+    (",any,,,", "weight_kg"),
+    (",,any,,", "length_cm"),
+    (",,,any,", "size_cm"),
+    (",,,,0", "price"),
+    ("any,any,any,any,1", "zones"),
+  )
+  expect problem(edited(supplied_list, "Surcharges,weight; size; area,{cells},"))
+    == "row 18, {column}: it has to be blank, since this row lists the surcharges"
+}
+
+test "a second list is refused, even if it's the same" {
+  expect problem(supplied() + each(supplied_list, "SURCHARGES,fuel,,,,,,"))
+    == "row 19, rule: row 18 already lists the surcharges"
+}
+
 test "a damaged table is read or refused, without a panic" (position: u16, new_byte: u8?) {
   var bytes = supplied().into_bytes()
   at = Int(position) % bytes.size
@@ -83,7 +132,7 @@ test "a damaged table is read or refused, without a panic" (position: u16, new_b
 
 // Each charge has to match, and not only the total.
 fn expect_old_prices(postcode: Postcode, batch: [Parcel]) {
-  rules = parse(supplied())
+  rules = parse(supplied()).rules
   zone = zones.look_up(postcode)
   for at, invoice in Legacy.invoices(postcode, batch) {
     charges = quotes.quote(rules, Shipment { zone, parcel: batch[at] }).charges
@@ -151,13 +200,13 @@ test "a row fits just the parcels that its words describe" (shipment: Shipment, 
         number = if column == 0 { "{limit / 1000}.{(limit % 1000).zero_pad(3)}" } else { "{limit}" }
         var cells: List<Text> = ["any", "any", "any"]
         cells[column] = "{word} {number}"
-        rules = parse(header + "A,fuel,{listed.name},{cells.join(",")},1,") catch e {
+        tariff = parse(header + "A,fuel,{listed.name},{cells.join(",")},1,") catch e {
           expect e.problem == "row 2: no parcel can meet all its conditions"
           expect not meets(value, word, limit)
           continue
         }
 
-        expect rules[0].region.has(shipment)
+        expect tariff.rules[0].region.has(shipment)
           == (shipment.zone == listed and meets(value, word, limit))
       }
     }
@@ -171,5 +220,5 @@ test "every row becomes a rule with its own price" (first: Price, others: List<P
     text += "R{at},fuel,any,any,any,any,{price.units / 100}.{(price.units % 100).zero_pad(2)},\n"
   }
 
-  expect parse(text).map(rule => rule.price) == prices
+  expect parse(text).rules.map(rule => rule.price) == prices
 }
