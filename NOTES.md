@@ -32,6 +32,8 @@ None.
   accent that stands alone counts as an apostrophe. Single and double quotes differ.
 - A surcharge is shown under that evened-out name, in small letters. So ß is shown as ss, and the
   Turkish ı as i.
+- A semicolon in a surcharge's name is written in the list as the wide `；`, which makes the same
+  name. The row that's shown for a missing list has it so, and follows the table's order of columns.
 - A surcharge's name is refused if it has a character that can't be shown, or a word that mixes
   Latin, Greek or Cyrillic letters.
 - A table is refused whole, at its first mistake. That includes a blank condition, an extra column,

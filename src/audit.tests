@@ -3,7 +3,7 @@ import ./conditions { describe }
 import ./money { Money }
 import ./parcels { Parcel }
 import ./regions { Span }
-import ./samples { edited, header, supplied }
+import ./samples { edited, supplied, table_of }
 import ./tariffs
 import ./zones { Zone }
 
@@ -30,22 +30,22 @@ test "a zone that's left out is found" {
 }
 
 test "one flaw doesn't hide another in the same place" {
-  tariff = header
-    + "A,fuel,any,any,any,any,1,\nB,fuel,island,any,any,any,2,\nC,fuel,island,any,any,any,3,\n"
-    + "D,toll,local mainland remote,any,any,any,0,\nE,area,local mainland remote,any,any,any,0,"
+  tariff = table_of(
+    "fuel; toll; area",
+    "A,fuel,any,any,any,any,1,\nB,fuel,island,any,any,any,2,\nC,fuel,island,any,any,any,3,\n"
+      + "D,toll,local mainland remote,any,any,any,0,\nE,area,local mainland remote,any,any,any,0,",
+  )
   expect found_in(tariff)
     == ["toll", "area", "A and B", "A and C", "B and C"].map(name => "{name}: zone island")
 }
 
 test "parcels that can't exist make no gap and no conflict" {
   // No parcel is both 100 cm long or less, and over 300 cm in size.
-  expect found_in(header + "A,size,any,any,up to 100,up to 300,0,\nB,size,any,any,over 100,any,5,")
-    .is_empty()
-  expect found_in(
-    header
-      + "A,size,any,any,up to 100,any,0,\nB,size,any,any,over 100,any,5,\n"
-      + "C,size,any,any,any,over 300,5,"
-  ).is_empty()
+  rules = each(
+    "A,size,any,any,up to 100,up to 300,0,\nB,size,any,any,over 100,any,5,",
+    "A,size,any,any,up to 100,any,0,\nB,size,any,any,over 100,any,5,\nC,size,any,any,any,over 300,5,",
+  )
+  expect found_in(table_of("size", rules)).is_empty()
 }
 
 // The limits are small, so that rules often meet and every parcel that matters can be tried.

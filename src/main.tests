@@ -1,7 +1,7 @@
 // These tests run the real main, and the real Python, on a simulated machine.
 import server/scenarios { CommandResult, run_command }
 import ./legacy { Legacy }
-import ./samples { edited, header, supplied }
+import ./samples { edited, header, supplied, table_of }
 
 // Runs a command line, with this table in t.csv.
 fn expect_run(tariff: Str, arguments: Str, expected: CommandResult) {
@@ -65,7 +65,8 @@ test "a quote is for the parcel that was asked for, at its old price" (parcel: P
 }
 
 test "a surcharge isn't paid twice for a no-break space in its name" with scenarios {
-  tariff = header + "A,fuel levy,any,any,any,any,1,\nB,fuel\u{a0}levy,any,any,any,any,1,"
+  tariff =
+    table_of("fuel levy", "A,fuel levy,any,any,any,any,1,\nB,fuel\u{a0}levy,any,any,any,any,1,")
   expect_run(tariff, heavy_parcel, printed(0, """
     21.5 kg, 40x130x30 cm to 8100 (island): length 130 cm, size 200 cm
     fuel levy  1.00  A (row 2)  [any parcel]
@@ -75,7 +76,10 @@ test "a surcharge isn't paid twice for a no-break space in its name" with scenar
 
 test "a surcharge isn't paid twice for the kind of apostrophe in its name" with scenarios {
   mark = each("\u{b4}", "\u{2bc}", "`")
-  tariff = header + "A,driver's help,any,any,any,any,1,\nB,driver{mark}s help,any,any,any,any,1,"
+  tariff = table_of(
+    "driver's help",
+    "A,driver's help,any,any,any,any,1,\nB,driver{mark}s help,any,any,any,any,1,",
+  )
   expect_run(tariff, heavy_parcel, printed(0, """
     21.5 kg, 40x130x30 cm to 8100 (island): length 130 cm, size 200 cm
     driver's help  1.00  A (row 2)  [any parcel]
@@ -85,7 +89,7 @@ test "a surcharge isn't paid twice for the kind of apostrophe in its name" with 
 
 test "a surcharge isn't paid twice for being in Turkish capitals" with scenarios {
   (small, capitals) = each(("kıyı", "KIYI"), ("iade", "İADE"))
-  tariff = header + "A,{small},any,any,any,any,1,\nB,{capitals},any,any,any,any,1,"
+  tariff = table_of(small, "A,{small},any,any,any,any,1,\nB,{capitals},any,any,any,any,1,")
   scenarios.run(main, autostart: false, files: [("t.csv", tariff)], () => {
     expect run_command(heavy_parcel).stdout.ends_with("\ntotal  1.00\n")
   })
@@ -131,6 +135,39 @@ test "a table that can't be read is refused" with scenarios {
   )
 }
 
+const commands: List<Text> = [heavy_parcel, "check t.csv", "compare t.csv"]
+
+// Every command has to refuse the table, and print nothing else.
+fn expect_refused(tariff: Str, problem: Str) {
+  for command in commands { expect_run(tariff, command, refused(2, "t.csv: {problem}")) }
+}
+
+test "a table with no list is refused, with the row to add" with scenarios {
+  expect_refused(
+    supplied().lines()[..11].join("\n"),
+    "the table has to list its surcharges. Add this row: surcharges,weight; size,,,,,,",
+  )
+}
+
+test "a surcharge that's listed twice is refused" with scenarios {
+  expect_refused(edited("; area", "; area; Size"), "row 18, surcharge: \"size\" is listed twice")
+}
+
+test "the list's place and order don't change a quote's lines" with scenarios {
+  tariff = header
+    + "Surcharges,Road  Toll;AREA ; size;weight,,,,,,Agreed for this year\n"
+    + supplied().lines()[1..17].join("\n")
+    + "\nT1,road toll,any,any,any,any,0.40,Motorway toll\n"
+  expect_run(tariff, "quote t.csv --to 8100 --kg 21 --cm 130x40x30", printed(0, """
+    21 kg, 130x40x30 cm to 8100 (island): length 130 cm, size 200 cm
+    weight      4.50  W3 (row 5)   Heavy [zone mainland or remote or island, weight from 21 under 31.5 kg]
+    size        6.00  S2 (row 9)   Too long for the belt [weight under 31.5 kg, length over 120 under 200 cm, size up to 300 cm]
+    area        8.04  A6 (row 18)  Ferry for a heavy parcel [zone island, weight from 21 kg]
+    road toll   0.40  T1 (row 19)  Motorway toll [any parcel]
+    total      18.94
+    """))
+}
+
 test "a parcel that the depot doesn't take is refused" with scenarios {
   (option, before, after) = each(
     ("--kg", "21.5", "0"),
@@ -170,7 +207,7 @@ test "check shows where each flaw is, with a parcel" with scenarios {
 }
 
 test "check sees a conflict behind an invisible character" with scenarios {
-  tariff = header + "A,area,any,any,any,any,1,\nB,area\u{200b},any,any,any,any,2,"
+  tariff = table_of("area", "A,area,any,any,any,any,1,\nB,area\u{200b},any,any,any,any,2,")
   expect_run(tariff, "check t.csv", printed(1, """
     Conflict: two rules for the area surcharge conflict: A (row 2) charges 1.00, and B (row 3) charges 2.00
       where: any parcel

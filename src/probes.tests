@@ -1,12 +1,12 @@
 import ./legacy { Legacy }
 import ./parcels { Side }
 import ./regions { Region, Span }
-import ./samples { header }
+import ./samples { table_of }
 import ./surcharges { Surcharge }
 import ./tariffs
 
 test "each threshold is tried at, just below and just above its number" {
-  tariff = header + "A,fuel,any,over 5 under 9,from 90 up to 150,over 400,1,"
+  tariff = table_of("fuel", "A,fuel,any,over 5 under 9,from 90 up to 150,over 400,1,")
   probes = Probes(tariffs.parse(tariff).rules)
   step = each(-1, 0, 1)
 

@@ -4,6 +4,11 @@ const supplied_bytes: [u8] = embed "../tariff.csv"
 
 pub const header = "rule,surcharge,zones,weight_kg,length_cm,size_cm,price,reason\n"
 
+// Returns a table of these rules, with the list of these surcharges last.
+pub fn table_of(surcharges: Str, rules: Str) -> Text {
+  "{header}{rules}\nsurcharges,{surcharges},,,,,,\n"
+}
+
 pub fn supplied() -> Text {
   supplied_bytes.utf8() else panic("the supplied table is UTF-8")
 }

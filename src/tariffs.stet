@@ -54,7 +54,29 @@ fn read_tariff(text: Str) -> Tariff {
   }
 
   if rules.is_empty() { fail InvalidTable { problem: "the table has no rules" } }
-  Tariff { surcharges: list?.surcharges else Set(), rules }
+  found = list else fail missing_list(reader.names, rules)
+  Tariff { surcharges: found.surcharges, rules }
+}
+
+fn surcharges_of(rules: [Rule]) -> Set<Surcharge> { Set.of(rules.map(rule => rule.surcharge)) }
+
+// The row that's shown can be pasted in, so it's CSV in this table's own order of columns.
+fn missing_list(columns: [Text], rules: [Rule]) -> InvalidTable {
+  cells: List<Text> = columns.map(name => match Column.from_name(name) {
+    some(:rule) => list_name
+    some(:surcharge) => list_text(surcharges_of(rules))
+    else => ""
+  })
+
+  var row = ""
+  csv.add_exact_row(edit row, cells, ',')
+  InvalidTable { problem: "the table has to list its surcharges. Add this row: {row.trim_end()}" }
+}
+
+// A semicolon within a name is written as the wide one, which makes the same name and doesn't
+// divide the list.
+fn list_text(listed: Set<Surcharge>) -> Text {
+  listed.map(surcharge => surcharge.name.replace(";", "\u{ff1b}")).join("; ")
 }
 
 // An extra column is refused too, since a clerk may take it for a condition that's obeyed.

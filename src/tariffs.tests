@@ -1,7 +1,7 @@
 import ./legacy { Legacy }
 import ./parcels { Parcel, Postcode }
 import ./regions { Shipment }
-import ./samples { edited, header, supplied }
+import ./samples { edited, header, supplied, table_of }
 import ./quotes
 import ./zones { Zone }
 
@@ -18,7 +18,8 @@ test "a row becomes a rule" {
     size: Span { from: 9, until: 811 },
   }
 
-  expect parse(header + "A,area,remote,over 2,up to 60,from 9,3.5,\"Far, far away\"").rules == [
+  row = "A,area,remote,over 2,up to 60,from 9,3.5,\"Far, far away\""
+  expect parse(table_of("area", row)).rules == [
     Rule {
       name: "A",
       row: 2,
@@ -32,7 +33,7 @@ test "a row becomes a rule" {
 
 test "a spreadsheet's marks, empty rows and order of columns are accepted" {
   text = "\u{feff}Price,Rule,surcharge,zones,weight_kg,length_cm,size_cm,reason\r\n"
-    + ",,,,,,,\r\n\r\n 2 ,F,fuel,any,any,any,any,\r\n"
+    + ",,,,,,,\r\n\r\n 2 ,F,fuel,any,any,any,any,\r\n,surcharges,fuel,,,,,\r\n"
   expect parse(text).rules == [
     Rule {
       name: "F",
@@ -46,8 +47,8 @@ test "a spreadsheet's marks, empty rows and order of columns are accepted" {
 }
 
 test "a surcharge isn't paid twice for being spelled two ways" (shipment: Shipment) {
-  tariff = parse(header + "A,Fuel levy,any,any,any,any,1,\nB, FUEL  levy\u{a0},any,any,any,any,1,")
-  expect quotes.quote(tariff.rules, shipment).total() == 1.00
+  rows = "A,Fuel levy,any,any,any,any,1,\nB, FUEL  levy\u{a0},any,any,any,any,1,"
+  expect quotes.quote(parse(table_of("fuel levy", rows)).rules, shipment).total() == 1.00
 }
 
 test "a mistake is reported with its place" {
@@ -121,6 +122,28 @@ test "the list can't have a condition or a price, so no rule can have its name" 
 test "a second list is refused, even if it's the same" {
   expect problem(supplied() + each(supplied_list, "SURCHARGES,fuel,,,,,,"))
     == "row 19, rule: row 18 already lists the surcharges"
+}
+
+fn row_to_add(text: Str) -> Text {
+  problem(text).cut_text("Add this row: ").1 else panic("the table isn't refused for its list")
+}
+
+test "the row to add fits the table's columns, and names that have its separators in them" {
+  text = "price,surcharge,zones,weight_kg,length_cm,size_cm,reason,rule\n"
+    + "1,\"Fuel, \"\"red\"\"\",any,any,any,any,,A\n2,toll; bridge,any,any,any,any,,B\n"
+  expect row_to_add(text) == ",\"fuel, \"\"red\"\"; toll\u{ff1b} bridge\",,,,,,surcharges"
+  expect parse(text + row_to_add(text)).surcharges.map(each_one => each_one.name)
+    == ["fuel, \"red\"", "toll; bridge"]
+}
+
+test "whatever the rules' surcharges are called, the row to add lists them" (typed: List<Text>) {
+  names = (typed + ["fuel"]).filter(name => Surcharge(name).problem() is none)
+  var text: Text = header
+  for at, name in names {
+    csv.add_exact_row(edit text, ["R{at}", name, "any", "any", "any", "any", "1", ""], ',')
+  }
+
+  expect parse(text + row_to_add(text)).surcharges == Set.of(names.map(name => Surcharge(name)))
 }
 
 test "a damaged table is read or refused, without a panic" (position: u16, new_byte: u8?) {
@@ -200,7 +223,7 @@ test "a row fits just the parcels that its words describe" (shipment: Shipment, 
         number = if column == 0 { "{limit / 1000}.{(limit % 1000).zero_pad(3)}" } else { "{limit}" }
         var cells: List<Text> = ["any", "any", "any"]
         cells[column] = "{word} {number}"
-        tariff = parse(header + "A,fuel,{listed.name},{cells.join(",")},1,") catch e {
+        tariff = parse(table_of("fuel", "A,fuel,{listed.name},{cells.join(",")},1,")) catch e {
           expect e.problem == "row 2: no parcel can meet all its conditions"
           expect not meets(value, word, limit)
           continue
@@ -215,10 +238,10 @@ test "a row fits just the parcels that its words describe" (shipment: Shipment, 
 
 test "every row becomes a rule with its own price" (first: Price, others: List<Price>) {
   prices = [first] + others
-  var text: Text = header
+  var rows = ""
   for at, price in prices {
-    text += "R{at},fuel,any,any,any,any,{price.units / 100}.{(price.units % 100).zero_pad(2)},\n"
+    rows += "R{at},fuel,any,any,any,any,{price.units / 100}.{(price.units % 100).zero_pad(2)},\n"
   }
 
-  expect parse(text).rules.map(rule => rule.price) == prices
+  expect parse(table_of("fuel", rows)).rules.map(rule => rule.price) == prices
 }

@@ -12,6 +12,7 @@ banded_table() {
       printf "L%d,length,any,any,over %d up to %d,any,%d,\n", i, 270 * i / shapes, 270 * (i + 1) / shapes, i
       printf "S%d,size,any,any,any,over %d up to %d,%d,\n", i, 810 * i / shapes, 810 * (i + 1) / shapes, i
     }
+    print "surcharges,weight; length; size,,,,,,"
   }'
 }
 

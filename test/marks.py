@@ -37,23 +37,28 @@ def marks_like(plain):
     return [c for c in named if unicodedata.category(c) not in ("Cf", "Mn")]
 
 
-def total_with(*marks):
+def total_with(marks, listed):
+    """Returns the total with a rule for each of the marks, or None if there's no quote."""
     with open("marks.csv", "w", encoding="utf-8", newline="") as file:
         table = csv.writer(file)
         table.writerow("rule surcharge zones weight_kg length_cm size_cm price reason".split())
         for at, mark in enumerate(marks):
             table.writerow([f"R{at}", f"a{mark}b", "any", "any", "any", "any", "1", ""])
+        table.writerow(["surcharges", "; ".join(f"a{mark}b" for mark in listed), *[""] * 6])
     command = [os.environ["PROGRAM"], *"quote marks.csv --to 1000 --kg 1 --cm 1x1x1".split()]
-    return subprocess.run(command, check=True, stdout=subprocess.PIPE).stdout.split()[-1].decode()
+    answer = subprocess.run(command, stdout=subprocess.PIPE)
+    return answer.stdout.split()[-1].decode() if answer.returncode == 0 else None
 
 
-paid_twice = []
+kept_apart = []
 for plain in NAMES:
     marks = marks_like(plain)
     assert len(marks) > 10, f"too few marks like {plain} were found"
-    paid_twice += [unicodedata.name(mark) for mark in marks if total_with(plain, mark) != "1.00"]
+    for mark in marks:
+        if total_with([plain, mark], listed=[plain]) != "1.00":
+            kept_apart.append(unicodedata.name(mark))
 
-if paid_twice:
-    raise SystemExit(f"{len(paid_twice)} marks make a second surcharge: {', '.join(paid_twice)}")
+if kept_apart:
+    raise SystemExit(f"{len(kept_apart)} marks make a second surcharge: {', '.join(kept_apart)}")
 
-assert total_with(*NAMES) == "3.00", "the keyboard's own marks have to stay apart"
+assert total_with(NAMES, listed=NAMES) == "3.00", "the keyboard's own marks have to stay apart"
