@@ -153,6 +153,13 @@ test "a surcharge that's listed twice is refused" with scenarios {
   expect_refused(edited("; area", "; area; Size"), "row 18, surcharge: \"size\" is listed twice")
 }
 
+test "a mistyped surcharge is refused, and isn't charged beside the real one" with scenarios {
+  tariff = edited("A3,area", "A3,aera")
+  problem = "row 14, surcharge: \"aera\" isn't listed. Row 18 lists weight; size; area"
+  expect_run(tariff, "quote t.csv --to 7000 --kg 3 --cm 70x10x10", refused(2, "t.csv: {problem}"))
+  expect_refused(tariff, problem)
+}
+
 test "the list's place and order don't change a quote's lines" with scenarios {
   tariff = header
     + "Surcharges,Road  Toll;AREA ; size;weight,,,,,,Agreed for this year\n"
