@@ -97,18 +97,23 @@ spec fn stops_request(stop: Stop, rules: [Rule], request: Request) -> Bool {
   }
 }
 
-fn quote(rules: [Rule], request: Request) -> Exit {
+fn quote(tariff: Tariff, request: Request) -> Exit {
   // No price is shown without a known zone for this postal code, and a quote for that zone. What's
   // shown is this table's quote for the parcel that was asked for.
   claim before print(text) {
     any zones.look_up(postcode) returned zone {
       postcode == request.postcode and any quotes.quote(used, shipment) returned priced {
-        used == rules
+        used == tariff.rules
           and shipment.zone == zone
           and is_requested(shipment.parcel, request)
           and text == reports.quote(postcode, shipment, priced)
       }
     }
+  }
+
+  // Nobody is charged a surcharge that the table doesn't list.
+  claim before reports.quote(_, _, priced) {
+    every charge in priced.charges { tariff.surcharges.has(charge.surcharge) }
   }
 
   claim if succeeds { print.calls.size == 1 and result == :ok }
@@ -117,7 +122,7 @@ fn quote(rules: [Rule], request: Request) -> Exit {
   // which is the one that's named. It isn't refused in any other way.
   claim if fails Failure(failure) and failure.exit == :stopped {
     zones.look_up(postcode: request.postcode) failed zones.UnknownZone or any stop: Stop {
-      stops_request(stop, rules, request)
+      stops_request(stop, tariff.rules, request)
         and failure.message == "no quote: {reports.stop_reason(stop)}"
     }
   }
@@ -131,7 +136,7 @@ fn quote(rules: [Rule], request: Request) -> Exit {
   sides = request.sides
   parcel = Parcel { grams: request.weight.units, a: sides.a, b: sides.b, c: sides.c }
   shipment = Shipment { zone, parcel }
-  priced = quotes.quote(rules, shipment) catch stop {
+  priced = quotes.quote(tariff.rules, shipment) catch stop {
     fail Failure { exit: :stopped, message: "no quote: {reports.stop_reason(stop)}" }
   }
 
@@ -184,8 +189,10 @@ spec fn was_read(rules: [Rule]) -> Bool {
 }
 
 fn run(command: Command) -> Exit {
-  claim before quote(rules, request) {
-    command is :quote(_, asked) and request == asked and was_read(rules)
+  claim before quote(tariff, request) {
+    command is :quote(_, asked)
+      and request == asked
+      and any tariffs.parse(_) returned parsed { parsed == tariff }
   }
 
   claim before check(rules) { was_read(rules) }
@@ -202,7 +209,7 @@ fn run(command: Command) -> Exit {
   claim never uses Stdout except [print]
 
   match command {
-    :quote(file, request) => quote(read_table(file).rules, request)
+    :quote(file, request) => quote(read_table(file), request)
     :check(file) => check(read_table(file).rules)
     :compare(file) => compare(read_table(file).rules)
   }

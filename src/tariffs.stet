@@ -13,6 +13,7 @@ pub data InvalidTable { problem: Text }
 
 // The surcharges are those that the table lists. Their order means nothing.
 pub type Tariff { pub readonly surcharges: Set<Surcharge>, pub readonly rules: List<Rule> }
+  claim every rule in @rules { @surcharges.has(rule.surcharge) }
 
 // The row that lists the surcharges has this in place of a rule's name.
 const list_name = "surcharges"
