@@ -50,7 +50,7 @@ test "a threshold that's no longer in the table is still tried" {
 }
 
 test "a narrow band between the old thresholds is found" {
-  tariff = supplied()
+  tariff = edited("; area", "; area; fuel")
     + "F1,fuel,any,under 12.345,any,any,0,\nF2,fuel,any,over 12.345,any,any,0,\n"
     + "F3,fuel,any,from 12.345 up to 12.345,any,any,0.10,\n"
   expect differences(tariff) == ["F3: 12345 1 1000 0.00 0.10"]
@@ -67,7 +67,7 @@ test "a surcharge that's taken out is found" {
 }
 
 test "renaming a surcharge changes no price" {
-  expect differences(edited(",area,", ",distance,")).is_empty()
+  expect differences(edited(",area,", ",distance,").replace("; area", "; distance")).is_empty()
 }
 
 test "a parcel that can no longer be quoted is a difference" {

@@ -55,8 +55,24 @@ fn read_tariff(text: Str) -> Tariff {
   }
 
   if rules.is_empty() { fail InvalidTable { problem: "the table has no rules" } }
-  found = list else fail missing_list(reader.names, rules)
-  Tariff { surcharges: found.surcharges, rules }
+  matched(list else fail missing_list(reader.names, rules), rules)
+}
+
+fn matched(take list: ListRow, take rules: List<Rule>) -> Tariff {
+  claim succeeds == every rule in rules { list.surcharges.has(rule.surcharge) }
+  claim if succeeds {
+    result.surcharges == list.surcharges and result.rules == rules
+  }
+
+  if rules.first_where(rule => not list.surcharges.has(rule.surcharge)) is some(stray) {
+    fail invalid_at(
+      stray.row,
+      :surcharge,
+      "\"{stray.surcharge}\" isn't listed. Row {list.row} lists {list_text(list.surcharges)}",
+    )
+  }
+
+  Tariff { surcharges: list.surcharges, rules }
 }
 
 fn surcharges_of(rules: [Rule]) -> Set<Surcharge> { Set.of(rules.map(rule => rule.surcharge)) }
@@ -154,5 +170,9 @@ fn cell(reader: csv.Reader, column: Column) -> Str {
 }
 
 fn invalid_cell(reader: csv.Reader, column: Column, problem: Str) -> InvalidTable {
-  InvalidTable { problem: "row {reader.row_number}, {column.name}: {problem}" }
+  invalid_at(reader.row_number, column, problem)
+}
+
+fn invalid_at(row: Int, column: Column, problem: Str) -> InvalidTable {
+  InvalidTable { problem: "row {row}, {column.name}: {problem}" }
 }

@@ -124,6 +124,20 @@ test "a second list is refused, even if it's the same" {
     == "row 19, rule: row 18 already lists the surcharges"
 }
 
+test "names that only resemble each other are two surcharges if both are listed" {
+  rows = "A,two-man,any,any,any,any,1,\nB,two man,any,any,any,any,1,"
+  expect parse(table_of("two-man; two man", rows)).surcharges.size == 2
+  expect problem(table_of("two-man", rows))
+    == "row 3, surcharge: \"two man\" isn't listed. Row 4 lists two-man"
+}
+
+test "a mistake within a row is reported before a mismatch with the list" {
+  mismatched = edited("W1,weight", "W1,wieght")
+  expect problem(mismatched.replace("8.04", "8.045")).starts_with("row 17, price: ")
+  expect problem(mismatched.replace("; area", "; area;")) == "row 18, surcharge: it needs a name"
+  expect problem(mismatched + supplied_list).starts_with("row 19, rule: ")
+}
+
 fn row_to_add(text: Str) -> Text {
   problem(text).cut_text("Add this row: ").1 else panic("the table isn't refused for its list")
 }
