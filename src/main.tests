@@ -1,7 +1,7 @@
 // These tests run the real main, and the real Python, on a simulated machine.
 import server/scenarios { CommandResult, run_command }
 import ./legacy { Legacy }
-import ./samples { edited, header, supplied, table_of }
+import ./samples { edited, header, supplied, table_of, without_rules_for }
 
 // Runs a command line, with this table in t.csv.
 fn expect_run(tariff: Str, arguments: Str, expected: CommandResult) {
@@ -158,6 +158,13 @@ test "a mistyped surcharge is refused, and isn't charged beside the real one" wi
   problem = "row 14, surcharge: \"aera\" isn't listed. Row 18 lists weight; size; area"
   expect_run(tariff, "quote t.csv --to 7000 --kg 3 --cm 70x10x10", refused(2, "t.csv: {problem}"))
   expect_refused(tariff, problem)
+}
+
+test "a table that has lost a surcharge's rules is refused" with scenarios {
+  expect_refused(
+    without_rules_for("area"),
+    "row 12, surcharge: the table has no rules for \"area\", which is listed",
+  )
 }
 
 test "the list's place and order don't change a quote's lines" with scenarios {

@@ -18,3 +18,8 @@ pub fn edited(before: Str, after: Str) -> Text {
   if not supplied().contains(before) { panic("the table doesn't have the text to edit") }
   supplied().replace(before, after)
 }
+
+// Returns the supplied table without any rule for this surcharge. The list still has it.
+pub fn without_rules_for(surcharge: Str) -> Text {
+  supplied().lines().filter(row => not row.contains(",{surcharge},")).join("\n")
+}
