@@ -116,6 +116,13 @@ fn quote(tariff: Tariff, request: Request) -> Exit {
     every charge in priced.charges { tariff.surcharges.has(charge.surcharge) }
   }
 
+  // A quote has exactly one charge for each surcharge that the table does list.
+  claim before reports.quote(_, _, priced) {
+    every surcharge in tariff.surcharges {
+      priced.charges.count(charge => charge.surcharge == surcharge) == 1
+    }
+  }
+
   claim if succeeds { print.calls.size == 1 and result == :ok }
 
   // A quote only stops for an unknown zone, or for a gap or a conflict that this parcel is in,

@@ -13,7 +13,14 @@ pub data InvalidTable { problem: Text }
 
 // The surcharges are those that the table lists. Their order means nothing.
 pub type Tariff { pub readonly surcharges: Set<Surcharge>, pub readonly rules: List<Rule> }
-  claim every rule in @rules { @surcharges.has(rule.surcharge) }
+  claim are_matched(@surcharges, @rules)
+
+// Every rule's surcharge is listed, and every listed one has a rule.
+spec fn are_matched(listed: Set<Surcharge>, rules: [Rule]) -> Bool {
+  every rule in rules { listed.has(rule.surcharge) } and every surcharge in listed {
+    any rule in rules { rule.surcharge == surcharge }
+  }
+}
 
 // The row that lists the surcharges has this in place of a rule's name.
 const list_name = "surcharges"
@@ -59,7 +66,7 @@ fn read_tariff(text: Str) -> Tariff {
 }
 
 fn matched(take list: ListRow, take rules: List<Rule>) -> Tariff {
-  claim succeeds == every rule in rules { list.surcharges.has(rule.surcharge) }
+  claim succeeds == are_matched(list.surcharges, rules)
   claim if succeeds {
     result.surcharges == list.surcharges and result.rules == rules
   }
