@@ -1,4 +1,4 @@
-import ./samples { edited, supplied }
+import ./samples { edited, supplied, without_rules_for }
 import ./tariffs
 
 // Lists each cause, with its example's weight in grams, length, postal code and totals.
@@ -62,7 +62,7 @@ test "two edits by the same amount each get an example of their own" {
 }
 
 test "a surcharge that's taken out is found" {
-  tariff = supplied().lines().filter(line => not line.contains(",size,")).join("\n")
+  tariff = without_rules_for("size").replace("; size", "")
   expect differences(tariff) == ["no size: 1 101 1000 18.00 0.00", "no size: 1 121 1000 6.00 0.00"]
 }
 

@@ -253,8 +253,24 @@ test "compare shows an edited price with a parcel and both totals" with scenario
     """))
 }
 
+test "compare shows a surcharge that's dropped from both the rules and the list" with scenarios {
+  expect_run(without_rules_for("area").replace("; area", ""), "compare t.csv", printed(1, """
+    Changed: the table has no area surcharge, where the old code charged 3.50
+      example: 0.001 kg, 100x100x99 cm to 4417 (remote)
+      old total 3.50, new total 0.00
+    Changed: the table has no area surcharge, where the old code charged 7.00
+      example: 0.001 kg, 1x1x1 cm to 8000 (island)
+      old total 7.00, new total 0.00
+    Changed: the table has no area surcharge, where the old code charged 8.04
+      example: 21 kg, 1x1x1 cm to 8000 (island)
+      old total 12.54, new total 4.50
+    {not_compared}
+    Different: 8,600 of the 21,080 parcels tried.
+    """))
+}
+
 test "compare shows a surcharge that's gone, and a parcel with no quote" with scenarios {
-  rows = edited("over 50", "over 51").lines().filter(row => not row.contains(",size,")).join("\n")
+  rows = without_rules_for("size").replace("; size", "").replace("over 50", "over 51")
   expect_run(rows, "compare t.csv", printed(1, """
     Changed: the table has no size surcharge, where the old code charged 18.00
       example: 0.001 kg, 101x100x100 cm to 1000 (local)

@@ -61,7 +61,7 @@ fn read_tariff(text: Str) -> Tariff {
     rules.push(rule)
   }
 
-  if rules.is_empty() { fail InvalidTable { problem: "the table has no rules" } }
+  if rules.is_empty() and list is none { fail InvalidTable { problem: "the table has no rules" } }
   matched(list else fail missing_list(reader.names, rules), rules)
 }
 
@@ -76,6 +76,16 @@ fn matched(take list: ListRow, take rules: List<Rule>) -> Tariff {
       stray.row,
       :surcharge,
       "\"{stray.surcharge}\" isn't listed. Row {list.row} lists {list_text(list.surcharges)}",
+    )
+  }
+
+  used = surcharges_of(rules)
+  for surcharge in list.surcharges {
+    if used.has(surcharge) { continue }
+    fail invalid_at(
+      list.row,
+      :surcharge,
+      "the table has no rules for \"{surcharge}\", which is listed",
     )
   }
 

@@ -71,6 +71,8 @@ test "a rule that could never apply is refused" {
 
 test "a table with the wrong shape is refused" {
   expect problem(header) == "the table has no rules"
+  expect problem(header + "surcharges,fuel,,,,,,")
+    == "row 2, surcharge: the table has no rules for \"fuel\", which is listed"
   expect problem(each("", "rule,price\n", "color," + header)).starts_with("the first row has to")
   expect problem(header + "A,fuel,any,any,any,any,4,50,").contains("line 2")
 }
@@ -132,9 +134,9 @@ test "names that only resemble each other are two surcharges if both are listed"
 }
 
 test "a mistake within a row is reported before a mismatch with the list" {
-  mismatched = edited("W1,weight", "W1,wieght")
+  mismatched = each(edited("W1,weight", "W1,wieght"), edited("; area", "; area; fuel"))
   expect problem(mismatched.replace("8.04", "8.045")).starts_with("row 17, price: ")
-  expect problem(mismatched.replace("; area", "; area;")) == "row 18, surcharge: it needs a name"
+  expect problem(mismatched.replace("; size", ";; size")) == "row 18, surcharge: it needs a name"
   expect problem(mismatched + supplied_list).starts_with("row 19, rule: ")
 }
 
