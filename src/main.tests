@@ -167,6 +167,14 @@ test "a table that has lost a surcharge's rules is refused" with scenarios {
   )
 }
 
+test "a surcharge named total is refused" with scenarios {
+  expect_refused(
+    edited("surcharges,", "T1,Total,any,any,any,any,1.00,Handling\nsurcharges,")
+      .replace("; area", "; area; total"),
+    "row 18, surcharge: \"total\" is kept for the last line of a quote",
+  )
+}
+
 test "the list's place and order don't change a quote's lines" with scenarios {
   tariff = header
     + "Surcharges,Road  Toll;AREA ; size;weight,,,,,,Agreed for this year\n"
