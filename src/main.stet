@@ -10,6 +10,7 @@ import ./parcels { Parcel, Postcode, Side }
 import ./quotes { Rule, Stop, is_reason, is_stopped }
 import ./regions { Shipment }
 import ./reports
+import ./surcharges { total_name }
 import ./tariffs { Tariff }
 import ./zones
 
@@ -111,9 +112,11 @@ fn quote(tariff: Tariff, request: Request) -> Exit {
     }
   }
 
-  // Nobody is charged a surcharge that the table doesn't list.
+  // Nobody is charged a surcharge that the table doesn't list, or one that's named as the total is.
   claim before reports.quote(_, _, priced) {
-    every charge in priced.charges { tariff.surcharges.has(charge.surcharge) }
+    every charge in priced.charges {
+      tariff.surcharges.has(charge.surcharge) and charge.surcharge.name != total_name
+    }
   }
 
   // A quote has exactly one charge for each surcharge that the table does list.

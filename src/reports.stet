@@ -7,6 +7,7 @@ import ./conditions { describe, number_text }
 import ./parcels { Parcel, Postcode }
 import ./quotes { Quote, Rule, Stop }
 import ./regions { Shipment }
+import ./surcharges { total_name }
 
 // The table's own text may have line breaks or terminal escapes in it.
 fn line(text: Str) -> Text { printf.replace_control_chars(text) + "\n" }
@@ -23,7 +24,7 @@ fn cited(rule: Rule) -> Text { "{rule.name} (row {rule.row})" }
 
 pub fn quote(postcode: Postcode, shipment: Shipment, priced: Quote) -> Text {
   var rows = priced.charges.map(rule => charge_row(rule))
-  rows.push(["total", "{priced.total()}"])
+  rows.push([total_name, "{priced.total()}"])
 
   parcel = shipment.parcel
   line("{addressed(postcode, shipment)}: length {parcel.length()} cm, size {parcel.size()} cm")

@@ -2,6 +2,9 @@
 // under each of them.
 import unicode
 
+// A quote's last line has this in place of a surcharge's name.
+pub const total_name = "total"
+
 // Only this module can make one, so no rule has a name that wasn't tidied.
 pub type Surcharge { pub readonly name: Text }
 

@@ -5,7 +5,7 @@ import ./conditions { parse_span, parse_zones }
 import ./money { Money, Price }
 import ./quotes { Rule }
 import ./regions { Measure, Region, Span }
-import ./surcharges { Surcharge }
+import ./surcharges { Surcharge, total_name }
 
 type Column = rule | surcharge | zones | weight_kg | length_cm | size_cm | price | reason
 
@@ -14,6 +14,7 @@ pub data InvalidTable { problem: Text }
 // The surcharges are those that the table lists. Their order means nothing.
 pub type Tariff { pub readonly surcharges: Set<Surcharge>, pub readonly rules: List<Rule> }
   claim are_matched(@surcharges, @rules)
+  claim every surcharge in @surcharges { surcharge.name != total_name }
 
 // Every rule's surcharge is listed, and every listed one has a rule.
 spec fn are_matched(listed: Set<Surcharge>, rules: [Rule]) -> Bool {
