@@ -84,6 +84,9 @@ fn keyboard_form(c: Char) -> Char {
 // Returns why the name could still pass for another, if it could.
 pub fn Surcharge.problem(self) -> Text? {
   if @name.is_empty() { return "it needs a name" }
+  if @name == total_name {
+    return "\"{total_name}\" is kept for the last line of a quote"
+  }
 
   // The quote would show every such character as U+FFFD, or as the same empty box.
   if @name.char_list().any(c => c == '\u{fffd}' or not unicode.is_printable(c)) {

@@ -56,6 +56,12 @@ test "a name that could pass for another is refused" {
     and problem.contains("mixes")
 }
 
+test "total is refused in any spelling, but may be part of a name" {
+  expect Surcharge(each("total", " TOTAL ", "to\u{200b}tal", "\u{ff54}otal")).problem()
+    == "\"total\" is kept for the last line of a quote"
+  expect Surcharge(each("subtotal", "total weight", "surcharges")).problem() is none
+}
+
 // Folding comes after the invisible characters are dropped, so it mustn't bring any back.
 test "whatever is typed, an accepted name is shown in full and reads back as itself" {
   set_time_limit(120s)

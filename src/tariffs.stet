@@ -26,7 +26,8 @@ spec fn are_matched(listed: Set<Surcharge>, rules: [Rule]) -> Bool {
 // The row that lists the surcharges has this in place of a rule's name.
 const list_name = "surcharges"
 
-data ListRow { row: Int, surcharges: Set<Surcharge> }
+type ListRow { row: Int, surcharges: Set<Surcharge> }
+  claim every surcharge in @surcharges { surcharge.name != total_name }
 
 pub fn parse(text: Str) -> Tariff {
   read_tariff(text) catch csv.ParseError(e) { fail InvalidTable { problem: "{e}" } }

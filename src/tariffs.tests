@@ -102,6 +102,7 @@ test "a mistake in the list's names is reported with its row" {
     ("weight; size; area;", "it needs a name"),
     ("weight; \u{200b}; size; area", "it needs a name"),
     ("weight; size; area; Size", "\"size\" is listed twice"),
+    ("weight; size; area; Total", "\"total\" is kept for the last line of a quote"),
     ("weight; size; area\u{1b}", "it has a character that can't be shown"),
     ("\u{430}rea", "\"\u{430}rea\" mixes Latin, Greek or Cyrillic letters, which can look alike"),
   )
