@@ -175,6 +175,39 @@ test "a surcharge named total is refused" with scenarios {
   )
 }
 
+// There are few names, so that the list and the rules often agree.
+type Name = area | aera | total
+
+// The claims stop at a quote's charges, so this goes from the rows to the lines that are printed.
+test "a quote has a line for each listed surcharge and one total, or the table is refused" (
+  in_list: List<Name>,
+  in_rules: List<Name>,
+) with scenarios {
+  listed = each(in_list, Set.of(in_rules).keys().reversed()).map(name => "{name.name}")
+  var rows = ""
+  for at, name in in_rules {
+    rows += "R{at},{name.name.upper_ascii()},any,any,any,any,1,\n"
+  }
+
+  used = Set.of(in_rules).map(name => "{name.name}")
+  is_right = listed.sorted() == used.sorted() and not listed.is_empty() and not listed.has("total")
+  scenarios.run(
+    main,
+    autostart: false,
+    files: [("t.csv", table_of(listed.join(";"), rows))],
+    () => {
+      answer = run_command(heavy_parcel)
+      if is_right {
+        expect answer.exit_code == 0
+        expect answer.stdout.lines()[1..].map(line => line.words().list()[..2].join(" "))
+          == used.map(name => "{name} 1.00") + ["total {used.size}.00"]
+      } else {
+        expect answer.exit_code == 2 and answer.stdout == ""
+      }
+    },
+  )
+}
+
 test "the list's place and order don't change a quote's lines" with scenarios {
   tariff = header
     + "Surcharges,Road  Toll;AREA ; size;weight,,,,,,Agreed for this year\n"
