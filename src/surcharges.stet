@@ -81,6 +81,12 @@ fn keyboard_form(c: Char) -> Char {
   }
 }
 
+// Spells the name so that a list reads it back as this surcharge. The wide semicolon doesn't divide
+// a list, and folds to the plain one. Folding also takes one dot off an i that has any to spare.
+pub fn Surcharge.as_listed(self) -> Text {
+  @name.replace(";", "\u{ff1b}").replace("i\u{307}", "i\u{307}\u{307}")
+}
+
 // Returns why the name could still pass for another, if it could.
 pub fn Surcharge.problem(self) -> Text? {
   if @name.is_empty() { return "it needs a name" }

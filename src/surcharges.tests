@@ -79,3 +79,8 @@ test "whatever is typed, an accepted name is shown in full and reads back as its
     expect Surcharge(surcharge.name) == surcharge
   }
 }
+
+test "a name as it's listed has no semicolon, and reads back as itself" {
+  surcharge = Surcharge(each("a;b", "a\u{37e}b", "İ", "İ\u{307}", "ı\u{307}\u{307}\u{307}\u{301}"))
+  expect not surcharge.as_listed().has(';') and Surcharge(surcharge.as_listed()) == surcharge
+}

@@ -109,10 +109,8 @@ fn missing_list(columns: [Text], rules: [Rule]) -> InvalidTable {
   InvalidTable { problem: "the table has to list its surcharges. Add this row: {row.trim_end()}" }
 }
 
-// A semicolon within a name is written as the wide one, which makes the same name and doesn't
-// divide the list.
 fn list_text(listed: Set<Surcharge>) -> Text {
-  listed.map(surcharge => surcharge.name.replace(";", "\u{ff1b}")).join("; ")
+  listed.map(surcharge => surcharge.as_listed()).join("; ")
 }
 
 // An extra column is refused too, since a clerk may take it for a condition that's obeyed.
