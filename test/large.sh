@@ -39,3 +39,11 @@ expect_end 1 '700 gaps and 0 conflicts\.' check holed.csv
 banded_table 35 5 > coarse.csv
 expect_end 1 'Different: [0-9,]* of the [0-9,]* parcels tried\.' compare coarse.csv
 grep -q '^Changed: W34 (row 36) charges 34.00 for weight, where the old code charged 25.00$' out
+
+# The row that's shown for a missing list is whole, however many surcharges there are.
+head -n 1 fine.csv > many.csv
+awk 'BEGIN { for (i = 0; i < 2000; i++) printf "R%d,fee %d,any,any,any,any,1,\n", i, i }' >> many.csv
+row=$("$PROGRAM" check many.csv 2>&1 | sed 's/.*Add this row: //')
+echo "$row" >> many.csv
+expect_end 0 'total  *2000\.00' quote many.csv --to 1000 --kg 1 --cm 1x1x1
+expect_end 0 'No gaps or conflicts\.' check many.csv
