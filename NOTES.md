@@ -1,7 +1,9 @@
 # Notes
 
 ## Open questions
-None.
+- Semicolons divide the list, but a rule's surcharge could always have one in its name, and only two
+  names are kept back. Here such a name still works, and is listed with the wide `；`, which has
+  always made the same name. Would you rather have such names refused?
 
 ## Rules that must always hold
 1. Nobody pays the same surcharge twice.
@@ -25,20 +27,18 @@ None.
 - Two rules conflict only if they're for the same surcharge, fit the same parcel and have different
   prices.
 - A gap stops a quote, so a parcel is only free of a surcharge if a rule says 0.00.
-- A table has one row that lists its surcharges. It's refused if the list is missing or malformed,
-  if a rule's surcharge isn't listed, or if a listed one has no rule. No surcharge is named `total`.
+- The row that's shown for a missing list follows the table's own order of columns. A table with
+  neither a list nor rules is refused for having no rules.
 - Capitals, extra spaces, invisible characters, the kind of space, dash, apostrophe or quotation
   mark, and forms such as ligatures don't make a different surcharge. Any other spelling does. An
   accent that stands alone counts as an apostrophe. Single and double quotes differ.
 - A surcharge is shown under that evened-out name, in small letters. So ß is shown as ss, and the
   Turkish ı as i.
-- A semicolon in a surcharge's name is written in the list as the wide `；`, which makes the same
-  name. The row that's shown for a missing list has it so, and follows the table's order of columns.
 - A surcharge's name is refused if it has a character that can't be shown, or a word that mixes
   Latin, Greek or Cyrillic letters.
 - A table is refused whole, at its first mistake. That includes a blank condition, an extra column,
   no rules, a limit beyond what the depot takes, and a rule that no parcel could meet. A mistake
-  within a row comes before a mismatch between the rules and the list.
+  within a row comes first, then a rule that isn't listed, and then a listed name with no rule.
 - A price is from 0.00 to a billion, in whole cents. No number is ever rounded.
 - A gap or a conflict only stops the quotes of the parcels in it.
 - Where rules with the same price overlap, the quote cites the first.

@@ -49,14 +49,15 @@ old code raises an error or output is lost. It's 101 if the Python dies, or answ
 type of value, such as a number for a zone.
 
 ## The table
-It's a CSV file in UTF-8, with commas between cells and points in numbers. Each row is a rule. Every
-parcel needs a rule for every surcharge, even if that says 0.00. Rules for one surcharge may overlap
-where their prices agree, and are then charged once. Their order never changes a price.
+It's a CSV file in UTF-8, with commas between cells and points in numbers. One row lists the
+surcharges, and each of the others is a rule. Every parcel needs a rule for every surcharge, even if
+that says 0.00. Rules for one surcharge may overlap where their prices agree, and are then charged
+once. Their order never changes a price.
 
 | Column | What to write |
 |-|-|
-| rule | A name that no other row has. |
-| surcharge | What the charge is for. A new name makes a new surcharge, though capitals, extra spaces and invisible characters don't count. |
+| rule | A name that no other row has. `surcharges` is kept for the list. |
+| surcharge | What the charge is for, which has to be in the list. Capitals, extra spaces and invisible characters don't count. `total` is kept for a quote's last line. |
 | zones | `any`, or some of `local mainland remote island`. |
 | weight_kg | `any`, or limits, to the gram. The depot takes up to 70 kg. |
 | length_cm | The same for the longest side, in whole centimeters. The depot takes up to 270. |
@@ -71,11 +72,43 @@ The supplied table keeps the old code's quirks. "Over 20 kg" starts at 21 (W1), 
 the first weight charge (W2), very heavy ones skip the charge for being long (S3), small remote ones
 go free (A2), and 7.00 plus 15% comes to 8.04 (A6).
 
+### The list of surcharges
+    surcharges,weight; size; area,,,,,,
+
+This row can be anywhere below the header. Its names have semicolons between them, and are read as a
+rule's surcharge is. Its reason cell may hold a note, and its other cells are blank. It has a row
+number but charges nothing, and its place and order change neither a price nor the order of a quote.
+If a name has a semicolon of its own, list it with the wide one, `；`.
+
+Every command refuses a table unless it has one list, with each of its rules' surcharges just once,
+and no others. So a table with an unlisted name, or one that has lost all of a surcharge's rules,
+never gives a price.
+
+    $ sed 's/A3,area/A3,aera/' tariff.csv > tmp/mine.csv
+    $ tmp/main check tmp/mine.csv
+    surcharge: tmp/mine.csv: row 14, surcharge: "aera" isn't listed. Row 18 lists weight; size; area
+
+If there's no list, the message shows the row to add. Read it before you paste it in, since it's
+made from the rules, with any slip that they have.
+
+**To add a surcharge,** put its name in the list, and add rules that cover every parcel. To drop one,
+take out both its name and its rules. `compare` shows what either does to the prices.
+
+    $ sed 's/; area/; area; fuel/' tariff.csv > tmp/mine.csv
+    $ echo 'F1,fuel,any,any,any,any,0.40,Fuel levy' >> tmp/mine.csv
+    $ tmp/main check tmp/mine.csv
+    No gaps or conflicts.
+
 ## What's proved, and what isn't
-The proofs hold for any rules once they've been read, any parcel, and any answers from the Python.
-They start at the rules and the options, and stop at the values that src/reports.stet puts in words.
+The proofs hold for any rules and list once they've been read, any parcel, and any answers from the
+Python. They start at those and the options, and stop at the values that src/reports.stet puts in
+words.
+
+**Proved of every command:** it only works on a table in which every rule's surcharge is listed,
+every listed one has a rule, and none is named `total`.
 
 **Proved of `quote`:**
+- A quote has exactly one charge for each listed surcharge, and no other charge.
 - No quote has two charges for one surcharge. Names that differ only in invisible characters, or in
   the kind of space, are one surcharge.
 - Each charge is the first rule for its surcharge that fits the parcel, no surcharge is left out,
@@ -109,7 +142,9 @@ They start at the rules and the options, and stop at the values that src/reports
   postal code with a known zone, though not at every combination of those.
 - The other ways in which two names are one: capitals, extra spaces, dashes, apostrophes, quotation
   marks and forms such as ligatures. Also the refusal of a name that could pass for another.
-- Reading the table and the options, apart from the three numbers in `--cm`.
+- Reading the table and the options, apart from the three numbers in `--cm`. That includes reading
+  the list's names, refusing a missing, second or malformed list, and the row that's shown to add.
+- That each charge is printed as one line, with one total after them.
 - That the rules' order never changes a price.
 - That `compare` tries both ends of a zone's postal codes, and goes just below and just above each
   threshold. The proof needs only one postal code for each zone, and one parcel in each combination
@@ -121,6 +156,8 @@ They start at the rules and the options, and stop at the values that src/reports
 for each parcel, and that a changed total has a cause to name. Nothing is proved about the Python,
 which runs in a sandbox.
 
-**Not caught:** a near miss such as `to11` for `toll`, or `two man` for `two-man`. Nor is a look-alike
-letter, unless its word mixes Latin, Greek or Cyrillic. Each such name is a surcharge of its own,
-with its own line on the quote, so a parcel may pay both.
+**Not caught:** the list is taken at its word, and resemblance is never guessed at. If it has both
+`two-man` and `two man`, or `toll` and `to11`, they're two surcharges, each with its own line on the
+quote, so a parcel may pay both. The same goes for a look-alike letter, unless its word mixes Latin,
+Greek or Cyrillic. A rule that's put under the wrong listed name isn't refused either, so run `check`
+and `compare` after an edit.
