@@ -1,9 +1,12 @@
 # Notes
 
 ## Open questions
-- Semicolons divide the list, but a rule's surcharge could always have one in its name, and only two
-  names are kept back. Here such a name still works, and is listed with the wide `；`, which has
-  always made the same name. Would you rather have such names refused?
+- Is a manifest's row a scan if it only has something in another column, such as a time? Here it is,
+  and it's held for its parcel number, so that a failed scan isn't lost. A footer is held as well.
+- Should `O'Neil` and `O’Neil` be one customer, or `P-1` and `P–1` one parcel? You named capitals,
+  extra spaces and invisible characters, so here they're two, though they'd be one surcharge.
+- A surcharge may be named `why`, `was` or as another of a bill's own columns, which then has that
+  heading twice. Would you rather have `bill` refuse such a table?
 
 ## Rules that must always hold
 1. Nobody pays the same surcharge twice.
@@ -17,6 +20,10 @@
    for each that it does.
 8. Once it has the right list, a table gives every answer that it gave before lists were needed,
    apart from row numbers that the list has moved and the names `surcharges` and `total`.
+9. Every scan is on exactly one billed or held line, and no parcel is billed twice.
+10. A billed parcel pays exactly what its quote says, and a held one pays nothing.
+11. Each customer's amounts, and those of `all`, are the sums of their billed lines, to the cent.
+12. `--against` never changes what's billed or held.
 
 ## Other rules
 - A postal code is four digits. A parcel weighs at least a gram, and each side is at least 1 cm.
@@ -34,6 +41,7 @@
   accent that stands alone counts as an apostrophe. Single and double quotes differ.
 - A surcharge is shown under that evened-out name, in small letters. So ß is shown as ss, and the
   Turkish ı as i.
+- A surcharge's name may have a semicolon in it.
 - A surcharge's name is refused if it has a character that can't be shown, or a word that mixes
   Latin, Greek or Cyrillic letters.
 - A table is refused whole, at its first mistake. That includes a blank condition, an extra column,
@@ -46,3 +54,12 @@
 - `compare` goes by totals, so renaming a surcharge, or two edits that cancel out, is no difference.
   A parcel that can no longer be quoted is one. Where another edit does change a parcel's total, a
   renamed surcharge is listed too, as one that's gone and one that's new.
+- A manifest's row with more or fewer cells than its header isn't well-formed CSV, unless it's blank.
+  Blank rows may come before the header, and other columns may share a name.
+- In a manifest, control characters count as invisible, and any kind of space as a space. A parcel,
+  a customer or a row with nothing else in it is blank. How an accent was typed doesn't count, and
+  capitals pair up as in a surcharge's name.
+- A customer is spelled as on the first row that names them, even one that's a parcel's second scan.
+  Their line of sums is placed by their first billed or held line.
+- A bill's names are written unaltered, even one that a spreadsheet would take for a formula.
+- `--against old` always means the old code. A table with that name is `./old`.
