@@ -5,11 +5,10 @@ import io
 import system
 import ./audit
 import ./comparison
-import ./conditions { Kilograms }
-import ./parcels { Parcel, Postcode, Side }
-import ./quotes { Rule, Stop, is_reason, is_stopped }
+import ./quotes { Rule, Stop, is_stopped }
 import ./regions { Shipment }
 import ./reports
+import ./requests { Request, is_requested, stops_request }
 import ./surcharges { total_name }
 import ./tariffs { Tariff }
 import ./zones
@@ -20,45 +19,7 @@ type Command =
   | check(table: cli.File)           // find the table's gaps and conflicts
   | compare(table: cli.File)         // find parcels that the old code prices differently
 
-data Request {
-  postcode: Postcode,  // the postal code, such as 8100
-  weight: Weight,      // the weight, such as 21.5
-  sides: Sides,        // the sides in any order, such as 130x40x30
-}
-
 Command is cli.Cli
-
-Request is cli.Cli {
-  postcode as "--to CODE", weight as "--kg KG", sides as "--cm AxBxC"
-}
-
-type Weight = Kilograms where 0.001 <= it <= 70
-
-data Sides { a: Side, b: Side, c: Side }
-
-Sides is Shown {
-  fn text(self) -> Text { "{@a}x{@b}x{@c}" }
-}
-
-Sides is FromText {
-  misfit = "must be three whole numbers from 1 to 270, such as 130x40x30"
-
-  fn read(text: Str) -> Sides? {
-    // Each side is the number that was typed for it.
-    claim if result is some(sides) {
-      typed = text.parts('x')
-      typed.size == 3
-        and parsed_int(typed[0]) == sides.a
-        and parsed_int(typed[1]) == sides.b
-        and parsed_int(typed[2]) == sides.c
-    }
-
-    [a, b, c] = text.split('x').list() else return none
-    Sides { a: try read_side(a), b: try read_side(b), c: try read_side(c) }
-  }
-}
-
-fn read_side(text: Str) -> Side? { Side.of(try text.to_int()) }
 
 table Exit  | code: u8 {
   ok        | 0
@@ -82,19 +43,6 @@ fn print(text: Str) {
 
   io.write_stdout(text) catch e {
     fail Failure { exit: :broken, message: "output was lost: {e}" }
-  }
-}
-
-spec fn is_requested(parcel: Parcel, request: Request) -> Bool {
-  parcel.grams == request.weight.units
-    and (parcel.a, parcel.b, parcel.c) == (request.sides.a, request.sides.b, request.sides.c)
-}
-
-spec fn stops_request(stop: Stop, rules: [Rule], request: Request) -> Bool {
-  any zones.look_up(postcode) returned zone {
-    postcode == request.postcode and every parcel: Parcel {
-      if is_requested(parcel, request) { is_reason(stop, rules, Shipment { zone, parcel }) }
-    }
   }
 }
 
@@ -140,12 +88,10 @@ fn quote(tariff: Tariff, request: Request) -> Exit {
   claim if fails Failure(failure) and failure.exit != :stopped { print failed Failure }
 
   zone = zones.look_up(request.postcode) catch zones.UnknownZone(e) {
-    fail Failure { exit: :stopped, message: "no quote: {e} for {request.postcode}" }
+    fail Failure { exit: :stopped, message: "no quote: {reports.zone_reason(e, request.postcode)}" }
   }
 
-  sides = request.sides
-  parcel = Parcel { grams: request.weight.units, a: sides.a, b: sides.b, c: sides.c }
-  shipment = Shipment { zone, parcel }
+  shipment = Shipment { zone, parcel: request.parcel() }
   priced = quotes.quote(tariff.rules, shipment) catch stop {
     fail Failure { exit: :stopped, message: "no quote: {reports.stop_reason(stop)}" }
   }

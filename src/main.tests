@@ -1,6 +1,7 @@
 // These tests run the real main, and the real Python, on a simulated machine.
 import server/scenarios { CommandResult, run_command }
 import ./legacy { Legacy }
+import ./parcels { Parcel, Postcode }
 import ./samples { edited, header, supplied, table_of, without_rules_for }
 
 // Runs a command line, with this table in t.csv.

@@ -8,6 +8,7 @@ import ./parcels { Parcel, Postcode }
 import ./quotes { Quote, Rule, Stop }
 import ./regions { Shipment }
 import ./surcharges { total_name }
+import ./zones { UnknownZone }
 
 // The table's own text may have line breaks or terminal escapes in it.
 fn line(text: Str) -> Text { printf.replace_control_chars(text) + "\n" }
@@ -35,6 +36,8 @@ fn charge_row(rule: Rule) -> List<Text> {
   why = "{rule.reason} [{describe(rule.region)}]"
   [rule.surcharge.name, "{rule.price}", cited(rule), why.trim()]
 }
+
+pub fn zone_reason(why: UnknownZone, postcode: Postcode) -> Text { "{why} for {postcode}" }
 
 pub fn stop_reason(stop: Stop) -> Text {
   match stop {
