@@ -1,6 +1,7 @@
 // Says when two names are one surcharge. Names that look the same have to be, or a parcel would pay
 // under each of them.
 import unicode
+import ./names { caseless }
 
 // A quote's last line has this in place of a surcharge's name.
 pub const total_name = "total"
@@ -45,12 +46,6 @@ fn folded(chars: [Char]) -> Text {
   // The marks are replaced on both sides of NFKC, which breaks some of them up and makes others.
   key = caseless(unicode.nfkc(with_keyboard_marks(chars)))
   with_keyboard_marks(key.char_list()).words().list().join(" ")
-}
-
-// Turkish pairs I with ı and İ with i, where others pair I with i. So all four have to be one.
-fn caseless(name: Str) -> Text {
-  letters = unicode.nfd(unicode.name_key(name))
-  unicode.nfc(letters.replace("ı", "i").replace("i\u{307}", "i"))
 }
 
 fn with_keyboard_marks(chars: [Char]) -> Text { Text.from_chars(chars.map(c => keyboard_form(c))) }
