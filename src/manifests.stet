@@ -1,0 +1,90 @@
+// Reads a day's scans from CSV. A bad cell only spoils its own scan.
+import csv
+import unicode
+import ./conditions { Kilograms }
+import ./names { Spellings }
+import ./parcels { Postcode }
+import ./requests { Request, Sides, Weight }
+
+pub type Column = parcel | customer | to | kg | cm
+
+pub data InvalidManifest { problem: Text }
+
+// What a row asks to have priced, or else its first bad cell.
+pub type Reading = good(Request) | bad(Column)
+
+// `row` is the number that a spreadsheet shows beside it. The names are spelled as the manifest
+// first writes them, so `==` tells whether two are the same. A blank one is empty.
+pub data Scan { row: Int, parcel: Text, customer: Text, reading: Reading }
+
+pub fn parse(text: Str) -> List<Scan> {
+  read_scans(text) catch csv.ParseError(e) { fail InvalidManifest { problem: "{e}" } }
+}
+
+fn read_scans(text: Str) -> List<Scan> {
+  // A named reader would refuse other columns that share a name, and a blank row that's short.
+  var reader = csv.reader(text, ',')
+  header: List<Text> = if next_filled(edit reader) {
+    reader.row.map(name => names.key(name))
+  } else {
+    []
+  }
+
+  places = places_in(header)
+  var scans = List<Scan>(), parcels = Spellings(), customers = Spellings()
+  while next_filled(edit reader) {
+    if reader.row.size != header.size {
+      fail csv.ParseError { line: reader.line, kind: :wrong_cell_count }
+    }
+
+    [parcel, customer, to, kg, cm] =
+      places.map(at => unicode.trim(reader.row[at])) else panic("each column has a place")
+    scans.push(Scan {
+      row: reader.row_number,
+      parcel: parcels.first(parcel),
+      customer: customers.first(customer),
+      reading: read_cells(parcel, customer, to, kg, cm),
+    })
+  }
+
+  scans
+}
+
+// Moves on to the next row that isn't blank, if there is one.
+fn next_filled(edit reader: csv.Reader) -> Bool {
+  while reader.next() {
+    if not reader.row.all(cell => names.is_blank(cell)) { return true }
+  }
+
+  false
+}
+
+// Returns where the header has each of the columns, in their own order.
+fn places_in(header: [Text]) -> List<Int> {
+  var places = List<Int>(), problems = List<Text>()
+  for column in Column.all {
+    match header.find_where(name => name == column.name) {
+      none => problems.push("lacks the column \"{column.name}\"")
+      some(at) if header[at + 1..].has(column.name) =>
+        problems.push("repeats the column \"{column.name}\"")
+      some(at) => places.push(at)
+    }
+  }
+
+  if not problems.is_empty() {
+    fail InvalidManifest { problem: "the header {problems.join(", ")}" }
+  }
+
+  places
+}
+
+fn read_cells(parcel: Str, customer: Str, to: Str, kg: Str, cm: Str) -> Reading {
+  if names.is_blank(parcel) { return :bad(:parcel) }
+  if names.is_blank(customer) { return :bad(:customer) }
+  postcode = Postcode.of(to) else return :bad(:to)
+  weight = read_weight(kg) else return :bad(:kg)
+  sides = Sides.read(cm) else return :bad(:cm)
+  :good(Request { postcode, weight, sides })
+}
+
+fn read_weight(kg: Str) -> Weight? { Weight.of(try Kilograms.read(kg)) }

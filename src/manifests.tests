@@ -1,0 +1,68 @@
+import cli
+
+const header = "parcel,customer,to,kg,cm\n"
+
+fn reading_of(row: Str) -> Reading { parse(header + row)[0].reading }
+
+fn expect_refused(text: Str, problem: Str) {
+  expect parse(text) fails InvalidManifest(e) and e.problem == problem
+}
+
+test "the columns come in any order and capitals, among others that may share a name" {
+  request = Request { postcode: "8100", weight: 2.5, sides: Sides { a: 210, b: 20, c: 30 } }
+  expect parse(
+    "\u{feff}note, KG ,Customer,note,CM,,To,parcel\r\n"
+      + "a,\u{a0}2.5 , Acme ,b, 210x20x30,c,8100 ,\tP1\r\n"
+  ) == [Scan { row: 2, parcel: "P1", customer: "Acme", reading: :good(request) }]
+}
+
+test "rows are numbered as in a spreadsheet, and blank ones of any length are skipped" {
+  text = ",,\n{header}\nP1,\"Two\nlines\",,,\n,,,,\n  \n,\u{200b},,,,,,\nP2,,,,"
+  expect parse(text).map(scan => scan.row) == [4, 8]
+}
+
+test "a row with only another column filled in is a scan" {
+  expect parse("time,{header}08:01,,,,,")
+    == [Scan { row: 2, parcel: "", customer: "", reading: :bad(:parcel) }]
+}
+
+test "parcels and customers each keep their own first spelling" {
+  scans = parse("{header}p1,P1,,,\nP1,p1,,,\n\u{200b},\u{ad},3000,,")
+  expect scans.map(scan => "{scan.parcel}/{scan.customer}") == ["p1/P1", "p1/P1", "/"]
+}
+
+test "a row's first bad cell is the one that's named" {
+  expect reading_of("\u{200b},,x,x,x") == :bad(:parcel)
+  expect reading_of("P1, ,x,x,x") == :bad(:customer)
+  expect reading_of("P1,Acme,x,x,x") == :bad(:to)
+  expect reading_of("P1,Acme,3000,x,x") == :bad(:kg)
+  expect reading_of("P1,Acme,3000,1,x") == :bad(:cm)
+}
+
+test "a row is read as a quote's options are" {
+  to = each("0000", "810", "81000", "+810", "")
+  kg = each("0.001", "70", "2.5000", "+2", ".5", "2e1", "0", "-1", "70.001", "1.0005", "1e99", "")
+  cm = each("1x270x3", "+1x01x1", "0x1x1", "1x1x271", "1X1X1", "1 x 1 x 1", "1x1", "1x1x1x1", "")
+  reading = reading_of("P1,Acme,{to},{kg},{cm}")
+  asked = cli.parse<Request>("quote", ["--to", to, "--kg", kg, "--cm", cm]) catch _ {
+    expect reading is :bad(_)
+    return
+  }
+
+  expect reading == :good(asked)
+}
+
+test "every column that's missing or repeated is named" {
+  expect_refused("parcel,to,kg,cm\n", `the header lacks the column "customer"`)
+  expect_refused(
+    "parcel,customer,KG,cm, kg\n",
+    `the header lacks the column "to", repeats the column "kg"`,
+  )
+  expect parse("") fails InvalidManifest(e) and e.problem.count("lacks") == 5
+}
+
+test "a manifest that isn't well-formed CSV is refused" {
+  row = each("P2,Acme,3000,1", "P2,Acme,3000,1,5,1x1x1", "P2,\"Acme,3000,1,1x1x1", "P\"2,,,,")
+  expect parse("{header}P1,Acme,3000,1,1x1x1\n{row}\n") fails InvalidManifest(e)
+    and e.problem.contains("line 3")
+}
