@@ -11,7 +11,7 @@ type Column = rule | surcharge | zones | weight_kg | length_cm | size_cm | price
 
 pub data InvalidTable { problem: Text }
 
-// The surcharges are those that the table lists. Their order means nothing.
+// The surcharges are those that the table lists, in its order, which is that of a bill's columns.
 pub type Tariff { pub readonly surcharges: Set<Surcharge>, pub readonly rules: List<Rule> }
   claim are_matched(@surcharges, @rules)
   claim every surcharge in @surcharges { surcharge.name != total_name }
