@@ -1,9 +1,5 @@
 import ./legacy { Legacy }
-import ./samples { edited, supplied }
-
-fn lines_of(rows: [Str], tariff: Str = supplied()) -> List<Line> {
-  lines(tariffs.parse(tariff), manifests.parse("parcel,customer,to,kg,cm\n" + rows.join("\n")))
-}
+import ./samples { edited, lines_of, supplied }
 
 fn outcome_of(rows: [Str], tariff: Str = supplied()) -> Outcome {
   [line] = lines_of(rows, tariff) else panic("the rows are one parcel's")

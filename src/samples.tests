@@ -1,4 +1,7 @@
-// Tables that several modules' tests use.
+// Tables and manifests that several modules' tests use.
+import ./billing
+import ./manifests
+import ./tariffs
 
 const supplied_bytes: [u8] = embed "../tariff.csv"
 
@@ -22,4 +25,11 @@ pub fn edited(before: Str, after: Str) -> Text {
 // Returns the supplied table without any rule for this surcharge. The list still has it.
 pub fn without_rules_for(surcharge: Str) -> Text {
   supplied().lines().filter(row => not row.contains(",{surcharge},")).join("\n")
+}
+
+pub fn manifest_of(rows: [Str]) -> Text { "parcel,customer,to,kg,cm\n" + rows.join("\n") }
+
+// Returns the billed and held lines for a manifest with these rows.
+pub fn lines_of(rows: [Str], tariff: Str = supplied()) -> List<billing.Line> {
+  billing.lines(tariffs.parse(tariff), manifests.parse(manifest_of(rows)))
 }
