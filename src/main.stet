@@ -4,20 +4,25 @@ import glue
 import io
 import system
 import ./audit
+import ./billing
+import ./bills
 import ./comparison
+import ./manifests { Scan }
 import ./quotes { Rule, Stop, is_stopped }
 import ./regions { Shipment }
 import ./reports
 import ./requests { Request, is_requested, stops_request }
 import ./surcharges { total_name }
+import ./takings
 import ./tariffs { Tariff }
 import ./zones
 
 // Prices parcel surcharges from a decision table, a CSV file such as tariff.csv.
 type Command =
   | quote(table: cli.File, Request)  // price a parcel, and show the rule behind each charge
-  | check(table: cli.File)           // find the table's gaps and conflicts
-  | compare(table: cli.File)         // find parcels that the old code prices differently
+  | check(table: cli.File)  // find the table's gaps and conflicts
+  | compare(table: cli.File)  // find parcels that the old code prices differently
+  | bill(table: cli.File, manifest: cli.File)  // bill a day's scans, with sums for each customer
 
 Command is cli.Cli
 
@@ -25,15 +30,27 @@ table Exit  | code: u8 {
   ok        | 0
   stopped   | 1
   found     | 1
+  held      | 1
   bad_input | 2
   broken    | 3
 }
 
 data Failure { exit: Exit, message: Text }
 
+fn read_input(file: cli.File) -> Text {
+  io.read_text(file.path()) catch e { fail Failure { exit: :bad_input, message: "{e}" } }
+}
+
 fn read_table(file: cli.File) -> Tariff {
-  text = io.read_text(file.path()) catch e { fail Failure { exit: :bad_input, message: "{e}" } }
+  text = read_input(file)
   tariffs.parse(text) catch e {
+    fail Failure { exit: :bad_input, message: "{file}: {e.problem}" }
+  }
+}
+
+fn read_manifest(file: cli.File) -> List<Scan> {
+  text = read_input(file)
+  manifests.parse(text) catch e {
     fail Failure { exit: :bad_input, message: "{file}: {e.problem}" }
   }
 }
@@ -140,6 +157,13 @@ fn compare(rules: [Rule]) -> Exit {
   if compared.different == 0 { :ok } else { :found }
 }
 
+fn bill(tariff: Tariff, scans: [Scan]) -> Exit {
+  lines = billing.lines(tariff, scans)
+  sums = takings.add_up(lines, tariff.surcharges.size)
+  print(bills.as_csv(tariff.surcharges, lines, sums))
+  if sums.all.held == 0 { :ok } else { :held }
+}
+
 spec fn was_read(rules: [Rule]) -> Bool {
   any tariffs.parse(_) returned parsed { parsed.rules == rules }
 }
@@ -158,16 +182,18 @@ fn run(command: Command) -> Exit {
       :quote(_, _) => any quote(_, _) returned exit { result == exit }
       :check(_) => any check(_) returned exit { result == exit }
       :compare(_) => any compare(_) returned exit { result == exit }
+      :bill(_, _) => any bill(_, _) returned exit { result == exit }
     }
   }
 
-  claim never uses print except [quote, check, compare]
+  claim never uses print except [quote, check, compare, bill]
   claim never uses Stdout except [print]
 
   match command {
     :quote(file, request) => quote(read_table(file), request)
     :check(file) => check(read_table(file).rules)
     :compare(file) => compare(read_table(file).rules)
+    :bill(file, manifest) => bill(read_table(file), read_manifest(manifest))
   }
 }
 
