@@ -11,8 +11,17 @@ import ./zones { UnknownZone }
 
 pub data Charge { rule_name: Text, price: Price }
 
-// The charges are in the order of the table's list.
-pub data Billed { postcode: Postcode, shipment: Shipment, charges: List<Charge>, total: Money }
+// The charges are in the order of the table's list. `was` is the other total, if the parcel has
+// been compared.
+pub data Billed {
+  postcode: Postcode,
+  shipment: Shipment,
+  charges: List<Charge>,
+  total: Money,
+  was: Money? = none,
+}
+
+pub fn Billed.change(self) -> Money? { @total - try @was }
 
 pub type Hold =
   | bad_cell(row: Int, column: Column)

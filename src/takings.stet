@@ -2,8 +2,17 @@
 import ./billing { Line }
 import ./money { Money }
 
-// `charges` has a sum for each surcharge. `billed` and `held` count lines.
-pub data Sums { charges: List<Money>, total: Money = 0, billed: Int = 0, held: Int = 0 }
+// `charges` has a sum for each surcharge. `was` and `change` only cover the parcels that were
+// compared, so they needn't add up to `total`. The last three count lines.
+pub data Sums {
+  charges: List<Money>,
+  total: Money = 0,
+  was: Money = 0,
+  change: Money = 0,
+  billed: Int = 0,
+  held: Int = 0,
+  compared: Int = 0,
+}
 
 // The customers are in the order of their first lines.
 pub data Takings { by_customer: Map<Text, Sums>, all: Sums }
@@ -27,6 +36,11 @@ fn Sums.add(edit self, line: Line) {
       for at, charge in billed.charges { @charges[at] += charge.price }
       @total += billed.total
       @billed += 1
+      if billed.was is some(was) and billed.change() is some(change) {
+        @was += was
+        @change += change
+        @compared += 1
+      }
     }
   }
 }

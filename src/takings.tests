@@ -1,4 +1,6 @@
-import ./samples { lines_of, table_of }
+import ./baselines
+import ./samples { edited, lines_of, table_of }
+import ./tariffs
 
 test "each customer has the sums of their own lines, and a blank one is only in the day's" {
   takings = add_up(
@@ -27,4 +29,13 @@ test "a sum may be more than any one price can" {
   tariff = table_of("gold", "G,gold,any,any,any,any,1000000000,")
   takings = add_up(lines_of(["P1,Acme,3000,1,1x1x1", "P2,Acme,3000,1,1x1x1"], tariff), 1)
   expect takings.all == Sums { charges: [2_000_000_000.00], total: 2_000_000_000.00, billed: 2 }
+}
+
+test "a parcel that isn't compared adds to the total, but not to the change" {
+  var lines = lines_of(["P1,Acme,8100,21,1x1x1", "P2,Acme,3000,50.5,1x1x1"])
+  other = tariffs.parse(edited("over 50", "over 51").replace("8.04", "9.00"))
+  baselines.compare(edit lines, :other_table(other.rules))
+  sums = add_up(lines, 3).all
+  expect sums.total == 37.54 and sums.was == 13.50 and sums.change == -0.96
+  expect sums.billed == 2 and sums.compared == 1
 }
