@@ -1,23 +1,33 @@
 // Writes a bill as CSV.
 import csv
 import ./billing { Hold, Line }
+import ./money { Money }
 import ./reports
 import ./surcharges { Surcharge, total_name }
 import ./takings { Sums, Takings }
 
-pub fn as_csv(surcharges: Set<Surcharge>, lines: [Line], takings: Takings) -> Text {
+pub fn as_csv(
+  surcharges: Set<Surcharge>,
+  lines: [Line],
+  takings: Takings,
+  is_compared: Bool,
+) -> Text {
   var headings = surcharges.map(surcharge => surcharge.name)
   headings.push(total_name)
+  if is_compared { headings.extend(["was", "change"]) }
 
   var out = csv.Writer.for_programs(',', line_ending: :lf)
   write_row(edit out, ["line", "customer", "parcel", "rows"], headings, "why")
-  for line in lines { write_line(edit out, line, headings.size) }
-  for customer, sums in takings.by_customer { write_sums(edit out, "customer", customer, sums) }
-  write_sums(edit out, "all", "", takings.all)
+  for line in lines { write_line(edit out, line, headings.size, is_compared) }
+  for customer, sums in takings.by_customer {
+    write_sums(edit out, "customer", customer, sums, is_compared)
+  }
+
+  write_sums(edit out, "all", "", takings.all, is_compared)
   out.take_text()
 }
 
-fn write_line(edit out: csv.Writer, line: Line, amount_count: Size) {
+fn write_line(edit out: csv.Writer, line: Line, amount_count: Size, is_compared: Bool) {
   rows = line.rows.map(row => "{row}").join(" ")
   match line.outcome {
     :held(hold) => {
@@ -27,16 +37,26 @@ fn write_line(edit out: csv.Writer, line: Line, amount_count: Size) {
     :billed(billed) => {
       var amounts = billed.charges.map(charge => "{charge.price}")
       amounts.push("{billed.total}")
-      why = billed.charges.map(charge => charge.rule_name).join("; ")
+      var why = billed.charges.map(charge => charge.rule_name).join("; ")
+      if is_compared {
+        amounts.extend([amount_or_blank(billed.was), amount_or_blank(billed.change())])
+        if billed.was is none { why += "; not compared" }
+      }
+
       write_row(edit out, ["billed", line.customer, line.parcel, rows], amounts, why)
     }
   }
 }
 
-fn write_sums(edit out: csv.Writer, kind: Str, customer: Str, sums: Sums) {
+fn write_sums(edit out: csv.Writer, kind: Str, customer: Str, sums: Sums, is_compared: Bool) {
   var amounts = sums.charges.map(amount => "{amount}")
   amounts.push("{sums.total}")
-  why = "{sums.billed} billed; {sums.held} held"
+  var why = "{sums.billed} billed; {sums.held} held"
+  if is_compared {
+    amounts.extend(["{sums.was}", "{sums.change}"])
+    if sums.compared < sums.billed { why += "; {sums.billed - sums.compared} not compared" }
+  }
+
   write_row(edit out, [kind, customer, "", ""], amounts, why)
 }
 
@@ -46,6 +66,8 @@ fn write_row(edit out: csv.Writer, labels: [Str; 4], amounts: [Text], why: Str) 
   out.write_cell(why)
   out.end_row()
 }
+
+fn amount_or_blank(amount: Money?) -> Text { amount.map(known => "{known}") else "" }
 
 fn hold_reason(hold: Hold) -> Text {
   match hold {

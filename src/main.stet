@@ -4,6 +4,7 @@ import glue
 import io
 import system
 import ./audit
+import ./baselines { Baseline }
 import ./billing
 import ./bills
 import ./comparison
@@ -22,9 +23,15 @@ type Command =
   | quote(table: cli.File, Request)  // price a parcel, and show the rule behind each charge
   | check(table: cli.File)  // find the table's gaps and conflicts
   | compare(table: cli.File)  // find parcels that the old code prices differently
-  | bill(table: cli.File, manifest: cli.File)  // bill a day's scans, with sums for each customer
+  | bill(table: cli.File, manifest: cli.File, BillOptions)  // bill a day's scans
+
+data BillOptions {
+  against: cli.File?,  // also price the parcels by another table, or by the old code if it's "old"
+}
 
 Command is cli.Cli
+
+BillOptions is cli.Cli { against as "--against OTHER" }
 
 table Exit  | code: u8 {
   ok        | 0
@@ -53,6 +60,10 @@ fn read_manifest(file: cli.File) -> List<Scan> {
   manifests.parse(text) catch e {
     fail Failure { exit: :bad_input, message: "{file}: {e.problem}" }
   }
+}
+
+fn read_baseline(file: cli.File) -> Baseline {
+  if file.text() == "old" { :old_code } else { :other_table(read_table(file).rules) }
 }
 
 fn print(text: Str) {
@@ -157,10 +168,11 @@ fn compare(rules: [Rule]) -> Exit {
   if compared.different == 0 { :ok } else { :found }
 }
 
-fn bill(tariff: Tariff, scans: [Scan]) -> Exit {
-  lines = billing.lines(tariff, scans)
+fn bill(tariff: Tariff, scans: [Scan], against: Baseline?) -> Exit {
+  var lines = billing.lines(tariff, scans)
+  if against is some(baseline) { baselines.compare(edit lines, baseline) }
   sums = takings.add_up(lines, tariff.surcharges.size)
-  print(bills.as_csv(tariff.surcharges, lines, sums))
+  print(bills.as_csv(tariff.surcharges, lines, sums, is_compared: against is not none))
   if sums.all.held == 0 { :ok } else { :held }
 }
 
@@ -182,7 +194,7 @@ fn run(command: Command) -> Exit {
       :quote(_, _) => any quote(_, _) returned exit { result == exit }
       :check(_) => any check(_) returned exit { result == exit }
       :compare(_) => any compare(_) returned exit { result == exit }
-      :bill(_, _) => any bill(_, _) returned exit { result == exit }
+      :bill(_, _, _) => any bill(_, _, _) returned exit { result == exit }
     }
   }
 
@@ -193,7 +205,11 @@ fn run(command: Command) -> Exit {
     :quote(file, request) => quote(read_table(file), request)
     :check(file) => check(read_table(file).rules)
     :compare(file) => compare(read_table(file).rules)
-    :bill(file, manifest) => bill(read_table(file), read_manifest(manifest))
+    :bill(file, manifest, options) => {
+      tariff = read_table(file)
+      against = options.against.map(other => read_baseline(other))
+      bill(tariff, read_manifest(manifest), against)
+    }
   }
 }
 
