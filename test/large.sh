@@ -47,3 +47,22 @@ row=$("$PROGRAM" check many.csv 2>&1 | sed 's/.*Add this row: //')
 echo "$row" >> many.csv
 expect_end 0 'total  *2000\.00' quote many.csv --to 1000 --kg 1 --cm 1x1x1
 expect_end 0 'No gaps or conflicts\.' check many.csv
+
+# Prints a manifest of this many scans, of this many parcels. Each parcel has its own customer.
+manifest() {
+  awk -v scans="$1" -v parcels="$2" 'BEGIN {
+    print "parcel,customer,to,kg,cm"
+    for (i = 0; i < scans; i++) printf "P%d,C%d,1000,70,270x270x270\n", i % parcels, i % parcels
+  }'
+}
+
+manifest 200000 200000 > day.csv
+expect_end 0 'all,,,,6800000\.00,800000\.00,800000\.00,8400000\.00,8600000\.00,-200000\.00,200000 billed; 0 held' \
+  bill coarse.csv day.csv --against old
+
+manifest 200000 1 > stuck.csv
+expect_end 0 'all,,,,34\.00,4\.00,4\.00,42\.00,1 billed; 0 held' bill coarse.csv stuck.csv
+
+manifest 20 20 > few.csv
+expect_end 0 'all,,,\(,20\.00\)*,40000\.00,150740\.00,-110740\.00,20 billed; 0 held' \
+  bill many.csv few.csv --against fine.csv

@@ -1,0 +1,213 @@
+#!/usr/bin/env python3
+"""Holds the built program's bills, byte for byte, to a plain model of the ticket's rules.
+
+The manifests are random and untidy. Most are small, so that names often clash, and one has the
+200,000 rows of a large day.
+"""
+import csv
+import io
+import os
+import random
+import re
+import runpy
+import subprocess
+from decimal import Decimal
+from pathlib import Path
+
+ROOT = Path(__file__).resolve().parent.parent
+DEPOT = runpy.run_path(str(ROOT / "legacy/depot.py"))
+SUPPLIED = (ROOT / "tariff.csv").read_text()
+
+# Each has a gap and a conflict of its own, and their surcharges differ.
+TABLES = {
+    "new.csv": SUPPLIED.replace("over 50", "over 51")
+    .replace("island,under 21", "island,up to 21")
+    .replace("4.50", "3.60")
+    .replace("weight; size; area", "area; fuel; weight; size")
+    + "F1,fuel,any,any,any,any,0.40,\n",
+    "last.csv": SUPPLIED.replace("remote,over 2", "remote,over 3").replace("to 50", "to 52"),
+}
+
+
+class Held(Exception):
+    pass
+
+
+def meets(condition, value):
+    tests = {"from": value.__ge__, "over": value.__gt__, "under": value.__lt__, "to": value.__le__}
+    limits = re.findall(r"(\w+) ([\d.]+)", condition)
+    return all(tests[word](Decimal(limit)) for word, limit in limits)
+
+
+class Table:
+    def __init__(self, text):
+        rows = [dict(row, row=at) for at, row in enumerate(csv.DictReader(io.StringIO(text)), 2)]
+        self.rules = [row for row in rows if row["rule"] != "surcharges"]
+        self.names = next(row for row in rows if row not in self.rules)["surcharge"].split("; ")
+        self.fitting = {}
+
+    def quote(self, to, kg, sides):
+        zone = DEPOT["zone_for"](to)
+        if zone is None:
+            raise Held(f"the old lookup gives no zone for {to}")
+        if zone == "FIELDPOST":
+            raise Held(f'the old lookup gives the unknown zone "{zone}" for {to}')
+
+        if (zone, kg, sides) not in self.fitting:
+            self.fitting[zone, kg, sides] = [
+                rule
+                for rule in self.rules
+                if (rule["zones"] == "any" or zone.lower() in rule["zones"].split())
+                and meets(rule["weight_kg"], kg)
+                and meets(rule["length_cm"], Decimal(max(sides)))
+                and meets(rule["size_cm"], Decimal(sum(sides)))
+            ]
+
+        charges = {}
+        for rule in self.fitting[zone, kg, sides]:
+            first = charges.setdefault(rule["surcharge"], rule)
+            if first["price"] != rule["price"]:
+                both = ["{rule} (row {row}) charges {price}".format(**r) for r in (first, rule)]
+                name = rule["surcharge"]
+                raise Held(f"two rules for the {name} surcharge conflict: {', and '.join(both)}")
+        for name in self.names:
+            if name not in charges:
+                raise Held(f"no rule for the {name} surcharge fits")
+        return [charges[name] for name in self.names]
+
+
+NEW, LAST = Table(TABLES["new.csv"]), Table(TABLES["last.csv"])
+
+
+def key(name):
+    return " ".join(name.replace("\u200b", "").casefold().split())
+
+
+def read_scan(row, cells):
+    parcel, customer, to, kg, cm = cells
+    for column, is_good in [
+        ("parcel", key(parcel)),
+        ("customer", key(customer)),
+        ("to", re.fullmatch(r"\d{4}", to)),
+        ("kg", re.fullmatch(r"\d+(\.\d{1,3}0*)?", kg) and 0 < Decimal(kg) <= 70),
+        ("cm", re.fullmatch(r"\d+x\d+x\d+", cm) and all(0 < int(n) <= 270 for n in cm.split("x"))),
+    ]:
+        if not is_good:
+            raise Held(f"row {row}: bad {column}")
+    return key(customer), to, Decimal(kg), tuple(sorted(map(int, cm.split("x"))))
+
+
+def other_total(against, to, kg, sides):
+    if against == "old":
+        return Decimal(sum(DEPOT["surcharges"](to, int(kg * 1000), *sides).values())) / 100
+    try:
+        return sum(Decimal(rule["price"]) for rule in LAST.quote(to, kg, sides))
+    except Held:
+        return None
+
+
+def bill(rows, against):
+    """Returns the exit code and the output, for a manifest with these rows below its header."""
+    parcels, spellings = {}, {"": ""}
+    for row, typed in enumerate(rows, 2):
+        cells = [cell.strip() for cell in typed]
+        if any(map(key, cells)):
+            parcels.setdefault(key(cells[0]) or row, []).append((row, cells))
+            spellings.setdefault(key(cells[1]), cells[1])
+
+    headings = [*NEW.names, "total", *(["was", "change"] if against else [])]
+    lines = []
+    for scans in parcels.values():
+        parcel, customer = scans[0][1][:2]
+        numbers = " ".join(str(row) for row, _ in scans)
+        labels = [spellings[key(customer)], parcel if key(parcel) else "", numbers]
+        try:
+            readings = {read_scan(*scan) for scan in scans}
+            if len(readings) > 1:
+                raise Held("its rows disagree")
+            request = readings.pop()[1:]
+            charges = NEW.quote(*request)
+        except Held as why:
+            lines.append(["held", *labels, *[None] * len(headings), str(why)])
+            continue
+
+        amounts = [Decimal(rule["price"]) for rule in charges]
+        amounts.append(sum(amounts))
+        why = "; ".join(rule["rule"] for rule in charges)
+        if against:
+            was = other_total(against, *request)
+            amounts += [None, None] if was is None else [was, amounts[-1] - was]
+            why += "; not compared" if was is None else ""
+        lines.append(["billed", *labels, *amounts, why])
+
+    def sums(kind, customer, own):
+        amounts = [sum((line[4 + at] or 0 for line in own), Decimal()) for at in range(len(headings))]
+        kinds = [line[0] for line in own]
+        why = f"{kinds.count('billed')} billed; {kinds.count('held')} held"
+        missed = sum(line[-1].endswith("; not compared") for line in own)
+        return [kind, customer, "", "", *amounts, why + (f"; {missed} not compared" if missed else "")]
+
+    by_customer = {}
+    for line in lines:
+        by_customer.setdefault(line[1], []).append(line)
+    out = [["line", "customer", "parcel", "rows", *headings, "why"], *lines]
+    out += [sums("customer", customer, own) for customer, own in by_customer.items() if customer]
+    out.append(sums("all", "", lines))
+    text = as_csv([f"{c:.2f}" if isinstance(c, Decimal) else c for c in line] for line in out)
+    return int(any(line[0] == "held" for line in lines)), text
+
+
+def as_csv(rows):
+    text = io.StringIO()
+    csv.writer(text, lineterminator="\n").writerows(rows)
+    return text.getvalue()
+
+
+def random_rows(rng, count):
+    def typed(name):
+        return rng.choice([name, name, name.upper(), f" {name.replace(' ', '  ')} ", name + "\u200b"])
+
+    def fresh():
+        return [
+            f"p {rng.randrange(4 * count)}",
+            rng.choice(["Acme", 'Bolt, "Nut"\nand Co', f"Größe {rng.randrange(count // 4 + 1)}"]),
+            rng.choice(["1500", "4417", "7000", "8100", f"{rng.randrange(10_000):04}"]),
+            rng.choice(["0.001", "2", "2.5", "20.999", "21", "25", "31.5", "50.5", "51.5", "70"]),
+            "x".join(rng.choices(["1", "60", "121", "200", "270"], [4, 4, 1, 1, 1], k=3)),
+        ]
+
+    made = []
+    for _ in range(count):
+        cells = list(rng.choice(made)) if made and rng.random() < 0.3 else fresh()
+        made.append(tuple(cells))
+        cells[3] += "0" if "." in cells[3] and rng.random() < 0.5 else ""
+        cells[4] = "x".join(rng.sample(cells[4].split("x"), 3))
+        for at in range(5):
+            if rng.random() < 0.06:
+                cells[at] = rng.choice([fresh()[at], fresh()[at], "", "271", "\u200b"])
+        yield [typed(cells[0]), typed(cells[1]), *cells[2:]] if rng.random() < 0.97 else [""] * 5
+
+
+def check(seed, count, options):
+    rng = random.Random(seed)
+    rows = list(random_rows(rng, count))
+    order = rng.sample(range(5), 5)
+    header = ["Parcel", "customer", "TO", "kg", " cm"]
+    text = as_csv([row[at] for at in order] for row in [header, *rows])
+    Path("manifest.csv").write_text(text, encoding="utf-8")
+    for against in options:
+        command = [os.environ["PROGRAM"], "bill", "new.csv", "manifest.csv"]
+        command += ["--against", against] if against else []
+        answer = subprocess.run(command, stdout=subprocess.PIPE, timeout=60)
+        code, expected = bill(rows, against)
+        for got, wanted in zip(answer.stdout.decode().split("\n"), expected.split("\n")):
+            assert got == wanted, f"seed {seed}, against {against}: {got!r} isn't {wanted!r}"
+        assert (answer.returncode, answer.stdout.decode()) == (code, expected), f"seed {seed}"
+
+
+for name, text in TABLES.items():
+    Path(name).write_text(text)
+for seed in range(30):
+    check(seed, seed, [None, "old", "last.csv"])
+check(30, 2000, [None, "last.csv"])
+check(31, 200_000, ["old"])
