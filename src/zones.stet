@@ -29,6 +29,8 @@ pub fn look_up(postcode: Postcode) -> Zone {
     }
   }
 
+  claim if fails UnknownZone(why) { was_unknown(postcode, why) }
+
   answer = Legacy.zone_for(postcode)
   Zone.all.first_where(zone => answer == zone.old_name) else fail UnknownZone { answer }
 }
@@ -36,6 +38,13 @@ pub fn look_up(postcode: Postcode) -> Zone {
 // The old lookup was asked about the postal code, and named this zone.
 pub spec fn was_found_in(postcode: Postcode, zone: Zone) -> Bool {
   any Legacy.zone_for(asked) returned answer { asked == postcode and answer == zone.old_name }
+}
+
+// The old lookup was asked about the postal code, and gave this answer, which isn't a zone's name.
+pub spec fn was_unknown(postcode: Postcode, why: UnknownZone) -> Bool {
+  any Legacy.zone_for(asked) returned answer {
+    asked == postcode and answer == why.answer and every zone: Zone { answer != zone.old_name }
+  }
 }
 
 pub spec fn was_asked_about(number: Int) -> Bool {
