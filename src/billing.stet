@@ -21,7 +21,11 @@ pub data Billed {
   was: Money? = none,
 }
 
-pub fn Billed.change(self) -> Money? { @total - try @was }
+pub fn Billed.change(self) -> Money? {
+  claim result?.units == if @was is some(was) { @total.units - was.units } else { none }
+
+  @total - try @was
+}
 
 pub type Hold =
   | bad_cell(row: Int, column: Column)

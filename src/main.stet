@@ -4,8 +4,8 @@ import glue
 import io
 import system
 import ./audit
-import ./baselines { Baseline }
-import ./billing
+import ./baselines { Baseline, is_compared }
+import ./billing { Line }
 import ./bills
 import ./comparison
 import ./manifests { Scan }
@@ -168,7 +168,49 @@ fn compare(rules: [Rule]) -> Exit {
   if compared.different == 0 { :ok } else { :found }
 }
 
+// These are the lines that the table gives the scans. A baseline has only added its totals.
+spec fn are_lines_for(lines: [Line], tariff: Tariff, scans: [Scan], against: Baseline?) -> Bool {
+  any billing.lines(used, scanned) returned plain {
+    identical(used, tariff)
+      and scanned == scans
+      and lines.size == plain.size
+      and every at, line in lines {
+        if against is some(baseline) {
+          is_compared(line, plain[at], baseline)
+        } else {
+          line == plain[at]
+        }
+      }
+  }
+}
+
 fn bill(tariff: Tariff, scans: [Scan], against: Baseline?) -> Exit {
+  // The bill is made of this manifest's lines and their sums, under this table's surcharges.
+  claim before bills.as_csv(surcharges, lines, sums, has_was) {
+    identical(surcharges, tariff.surcharges)
+      and are_lines_for(lines, tariff, scans, against)
+      and has_was == (against is not none)
+      and any takings.add_up(added, columns) returned made {
+        added == lines and columns == surcharges.size and identical(made, sums)
+      }
+  }
+
+  // It's printed whole, or not at all.
+  claim before print(text) {
+    any bills.as_csv(_, _, _, _) returned written { text == written }
+  }
+
+  claim if succeeds { print.calls.size == 1 }
+  claim if fails glue.LibraryError(_) { print never called }
+
+  // No parcel stops the day, and the exit code says whether any is held.
+  claim if fails Failure(_) { print failed Failure }
+  claim if succeeds {
+    any bills.as_csv(_, lines, _, _) returned _ {
+      result == if lines.any(line => line.outcome is :held(_)) { Exit.held } else { Exit.ok }
+    }
+  }
+
   var lines = billing.lines(tariff, scans)
   if against is some(baseline) { baselines.compare(edit lines, baseline) }
   sums = takings.add_up(lines, tariff.surcharges.size)
@@ -189,6 +231,14 @@ fn run(command: Command) -> Exit {
 
   claim before check(rules) { was_read(rules) }
   claim before compare(rules) { was_read(rules) }
+  claim before bill(tariff, scans, against) {
+    command is :bill(file, manifest, options)
+      and any read_table(named) returned read { named == file and identical(read, tariff) }
+      and any read_manifest(named) returned read { named == manifest and read == scans }
+      and (against is none) == (options.against is none)
+      and if against is some(:other_table(rules)) { was_read(rules) }
+  }
+
   claim if succeeds {
     match command {
       :quote(_, _) => any quote(_, _) returned exit { result == exit }
