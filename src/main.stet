@@ -195,7 +195,7 @@ fn bill(tariff: Tariff, scans: [Scan], against: Baseline?) -> Exit {
       }
   }
 
-  // It's printed whole, or not at all.
+  // It's printed in one piece, and not at all if the old code fails.
   claim before print(text) {
     any bills.as_csv(_, _, _, _) returned written { text == written }
   }

@@ -141,11 +141,13 @@ def bill(rows, against):
         lines.append(["billed", *labels, *amounts, why])
 
     def sums(kind, customer, own):
-        amounts = [sum((line[4 + at] or 0 for line in own), Decimal()) for at in range(len(headings))]
+        columns = range(4, 4 + len(headings))
+        amounts = [sum((line[at] or 0 for line in own), Decimal()) for at in columns]
         kinds = [line[0] for line in own]
         why = f"{kinds.count('billed')} billed; {kinds.count('held')} held"
         missed = sum(line[-1].endswith("; not compared") for line in own)
-        return [kind, customer, "", "", *amounts, why + (f"; {missed} not compared" if missed else "")]
+        why += f"; {missed} not compared" if missed else ""
+        return [kind, customer, "", "", *amounts, why]
 
     by_customer = {}
     for line in lines:
@@ -165,7 +167,8 @@ def as_csv(rows):
 
 def random_rows(rng, count):
     def typed(name):
-        return rng.choice([name, name, name.upper(), f" {name.replace(' ', '  ')} ", name + "\u200b"])
+        spaced = f" {name.replace(' ', '  ')} "
+        return rng.choice([name, name, name.upper(), spaced, name + "\u200b"])
 
     def fresh():
         return [
