@@ -41,7 +41,6 @@
   accent that stands alone counts as an apostrophe. Single and double quotes differ.
 - A surcharge is shown under that evened-out name, in small letters. So ß is shown as ss, and the
   Turkish ı as i.
-- A surcharge's name may have a semicolon in it.
 - A surcharge's name is refused if it has a character that can't be shown, or a word that mixes
   Latin, Greek or Cyrillic letters.
 - A table is refused whole, at its first mistake. That includes a blank condition, an extra column,

@@ -2,7 +2,8 @@
 
 Prices a depot's parcel surcharges from a table that a clerk can edit, [tariff.csv](tariff.csv), in
 place of the nested conditions in [legacy/depot.py](legacy/depot.py). It still asks that Python
-module for a postal code's zone, and can compare any table with its prices.
+module for a postal code's zone, and can compare any table with its prices. It also bills a day's
+manifest of parcels.
 
 Build it with `stet build`, which needs Python 3.11 or later and a C compiler. That writes tmp/main,
 and tmp/main.foreign, which has to stay beside it.
@@ -44,9 +45,27 @@ That takes under a second. The combinations multiply, so 70 weight bands with 10
 size make 4 million parcels and take about half a minute. With 140 weight bands and 27 each of length
 and size, it's 39 million parcels and about seven minutes, with nothing printed until the end.
 
-The exit code is 1 if a quote stops or something is found, 2 for a bad option or table, and 3 if the
-old code raises an error or output is lost. It's 101 if the Python dies, or answers with the wrong
-type of value, such as a number for a zone.
+`bill` prices a day's manifest, and writes the bill as CSV. `--against old` adds what the old code
+charges, and `--against OTHER` what another table does.
+
+    $ cat tmp/day.csv
+    parcel,customer,to,kg,cm
+    P1,Acme,8100,21,210x20x20
+    P2,Acme,3000,heavy,10x10x10
+    p1,ACME,8100,21.0,20x210x20
+    $ tmp/main bill tmp/mine.csv tmp/day.csv --against old
+    line,customer,parcel,rows,weight,size,area,total,was,change,why
+    billed,Acme,P1,2 4,4.50,18.00,8.05,30.55,30.54,0.01,W3; S4; A6
+    held,Acme,P2,3,,,,,,,row 3: bad kg
+    customer,Acme,,,4.50,18.00,8.05,30.55,30.54,0.01,1 billed; 1 held
+    all,,,,4.50,18.00,8.05,30.55,30.54,0.01,1 billed; 1 held
+
+200,000 rows take one to three seconds and about 230 MB. With a table of 7,500 rules, they take
+about ten seconds.
+
+The exit code is 1 if a quote stops, something is found or a parcel is held, 2 for a bad option,
+table or manifest, and 3 if the old code raises an error or output is lost. It's 101 if the Python
+dies, or answers with the wrong type of value, such as a number for a zone.
 
 ## The table
 It's a CSV file in UTF-8, with commas between cells and points in numbers. One row lists the
@@ -78,7 +97,8 @@ go free (A2), and 7.00 plus 15% comes to 8.04 (A6).
 This row can be anywhere below the header. Its names have semicolons between them, and are read as a
 rule's surcharge is. Its reason cell may hold a note, and its other cells are blank. It has a row
 number but charges nothing, and its place and order change neither a price nor the order of a quote.
-If a name has a semicolon of its own, list it with the wide one, `；`.
+A bill's columns follow its order. If a name has a semicolon of its own, list it with the wide one,
+`；`.
 
 Every command refuses a table unless it has one list, with each of its rules' surcharges just once,
 and no others. So a table with an unlisted name, or one that has lost all of a surcharge's rules,
@@ -99,10 +119,33 @@ take out both its name and its rules. `compare` shows what either does to the pr
     $ tmp/main check tmp/mine.csv
     No gaps or conflicts.
 
+## The manifest and the bill
+A manifest is CSV in UTF-8, with a row for each scan, numbered as a table's rows are. It needs the
+columns `parcel`, `customer`, `to`, `kg` and `cm`, once each, in any order and capitals. The last
+three are read as `quote` reads its options. Other columns, blank rows and spaces around a cell are
+ignored.
+
+Capitals, extra spaces and invisible characters don't make a different parcel or customer, and each
+is shown as the manifest first writes it. Each parcel has one line, in the order of its first row,
+with that row's customer. It's billed once, with its quote's charges and their rules, unless it's
+held for the first of these reasons that applies:
+
+| Reason | When |
+|-|-|
+| `row 3: bad kg` | A cell is blank, unreadable or beyond what the depot takes. The earliest row is named, and its first bad column in the order above. Each row with no parcel number is held by itself. |
+| `its rows disagree` | They differ in customer, postal code, weight or sides. Sides may come in any order. |
+| The words of `quote` | The zone is unknown, or the parcel is in a gap or a conflict. |
+
+Each customer on those lines, unless blank, then has a line of sums, and `all` comes last.
+
+With `--against`, `was` is the other total, and `change` is the total less that. Where the other
+table stops the quote, both are blank, and the parcel is still billed, but marked `not compared`.
+Lines of sums count such parcels, and leave them out of `was` and `change`.
+
 ## What's proved, and what isn't
-The proofs hold for any rules and list once they've been read, any parcel, and any answers from the
-Python. They start at those and the options, and stop at the values that src/reports.stet puts in
-words.
+The proofs hold for any rules, list and scans once they've been read, any parcel, and any answers
+from the Python. They start at those and the options, and stop at the values that src/reports.stet
+and src/bills.stet put in words.
 
 **Proved of every command:** it only works on a table in which every rule's surcharge is listed,
 every listed one has a rule, and none is named `total`.
@@ -133,6 +176,22 @@ every listed one has a rule, and none is named `total`.
   total changes, each cause has an example. If its quote stops, one of the reasons has.
 - It passes a table exactly when it has no example to show.
 
+**Proved of `bill`:**
+- Every scan is on exactly one billed or held line, which has all of that parcel's rows and no
+  others. No parcel number has two lines. Numbering the rows, and telling which spellings are one
+  parcel or customer, is only tested.
+- A parcel is billed exactly when its rows are readable, agree, and have a quote in the zone that
+  the old lookup gave. It has that quote's total, and each of its charges in that surcharge's column.
+- A held parcel has no amounts, and its reason is the first of the three that applies. A bad row is
+  the parcel's earliest.
+- Each customer's amounts and counts, and those of `all`, are the sums of their lines, to the cent.
+  Just the customers on those lines have sums, apart from a blank one.
+- `--against` changes nothing on a line but `was` and `change`. `was` is the Python's total for that
+  parcel and postal code, or the other table's, and is missing exactly when that table stops the
+  quote. `change` is the total less `was`.
+- If the old code raises an error, nothing is printed. Once a bill is printed, the command ends as
+  held exactly when a parcel is.
+
 **Only tested:**
 - That condition on the old prices. test/old_bands.py runs the real Python on whole bands in place
   of numbers, for every zone and combination of bands. It fails if the code looks at the postal code
@@ -144,6 +203,10 @@ every listed one has a rule, and none is named `total`.
   marks and forms such as ligatures. Also the refusal of a name that could pass for another.
 - Reading the table and the options, apart from the three numbers in `--cm`. That includes reading
   the list's names, refusing a missing, second or malformed list, and the row that's shown to add.
+- Reading a manifest, including which cell of a row is its first bad one, and choosing between the
+  old code and a table for `--against`.
+- The order of a bill's lines, and writing them as CSV. test/bill_model.py holds whole bills to a
+  plain model, on random manifests of up to 200,000 rows.
 - That each charge is printed as one line, with one total after them.
 - That the rules' order never changes a price.
 - That `compare` tries both ends of a zone's postal codes, and goes just below and just above each
@@ -153,8 +216,8 @@ every listed one has a rule, and none is named `total`.
 - `compare`'s counts, and the postal codes that it lists as not compared.
 
 **Checked on every call:** the zones and amounts that the Python returns, that there's one invoice
-for each parcel, and that a changed total has a cause to name. Nothing is proved about the Python,
-which runs in a sandbox.
+for each parcel, that a changed total has a cause to name, and that a bill's sums don't overflow.
+Nothing is proved about the Python, which runs in a sandbox.
 
 **Not caught:** the list is taken at its word, and resemblance is never guessed at. If it has both
 `two-man` and `two man`, or `toll` and `to11`, they're two surcharges, each with its own line on the
