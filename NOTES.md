@@ -1,12 +1,13 @@
 # Notes
 
 ## Open questions
-- Is a manifest's row a scan if it only has something in another column, such as a time? Here it is,
-  and it's held for its parcel number, so that a failed scan isn't lost. A footer is held as well.
-- Should `O'Neil` and `O’Neil` be one customer, or `P-1` and `P–1` one parcel? You named capitals,
-  extra spaces and invisible characters, so here they're two, though they'd be one surcharge.
-- A surcharge may be named `why`, `was` or as another of a bill's own columns, which then has that
-  heading twice. Would you rather have `bill` refuse such a table?
+- What should happen to a parcel that's in two of a bill's manifests? You asked for each manifest's
+  parcels in turn, but that would bill it twice, against rule 9. So it has one line, among the first
+  manifest's, with all its rows, as if it had been scanned twice in a day. The week can therefore
+  come to less than its daily bills do.
+- Should a good scan on a later day release a held parcel? Here it doesn't, since a held parcel pays
+  nothing (rule 10). A bad row on any day, or days that disagree, hold it until the manifest is put
+  right. That goes for a number that's used again for another parcel, too.
 
 ## Rules that must always hold
 1. Nobody pays the same surcharge twice.
@@ -20,10 +21,13 @@
    for each that it does.
 8. Once it has the right list, a table gives every answer that it gave before lists were needed,
    apart from row numbers that the list has moved and the names `surcharges` and `total`.
-9. Every scan is on exactly one billed or held line, and no parcel is billed twice.
+9. Every scan is on exactly one billed or held line, and no parcel is billed twice, however many of
+   the bill's manifests it's in.
 10. A billed parcel pays exactly what its quote says, and a held one pays nothing.
-11. Each customer's amounts, and those of `all`, are the sums of their billed lines, to the cent.
+11. Each customer's amounts, and those of `all`, are the sums of their billed lines from all the
+    manifests, to the cent.
 12. `--against` never changes what's billed or held.
+13. With one manifest, the bill is exactly as it was before `bill` took several.
 
 ## Other rules
 - A postal code is four digits. A parcel weighs at least a gram, and each side is at least 1 cm.
@@ -55,10 +59,17 @@
   renamed surcharge is listed too, as one that's gone and one that's new.
 - A manifest's row with more or fewer cells than its header isn't well-formed CSV, unless it's blank.
   Blank rows may come before the header, and other columns may share a name.
+- A manifest's row that only has something in another column, such as a time or a footer, is a scan.
+  It's held for its parcel number.
 - In a manifest, control characters count as invisible, and any kind of space as a space. A parcel,
   a customer or a row with nothing else in it is blank. How an accent was typed doesn't count, and
   capitals pair up as in a surcharge's name.
-- A customer is spelled as on the first row that names them, even one that's a parcel's second scan.
-  Their line of sums is placed by their first billed or held line.
+- A customer is spelled as on the first row of any manifest that names them, even one that's a
+  parcel's second scan. Their line of sums is placed by their first billed or held line.
+- A manifest whose name is typed twice changes no amount or count. Its rows are just listed twice.
+  Under another name, its rows with no parcel number are held a second time.
+- A mistake in either table is reported before one in a manifest.
+- A surcharge may be named `why`, `was` or as another of a bill's own columns, which then has that
+  heading twice.
 - A bill's names are written unaltered, even one that a spreadsheet would take for a formula.
 - `--against old` always means the old code. A table with that name is `./old`.

@@ -224,3 +224,7 @@ Nothing is proved about the Python, which runs in a sandbox.
 quote, so a parcel may pay both. The same goes for a look-alike letter, unless its word mixes Latin,
 Greek or Cyrillic. A rule that's put under the wrong listed name isn't refused either, so run `check`
 and `compare` after an edit.
+
+In a manifest, another kind of apostrophe or dash makes a different name. So `O'Neil` and `O’Neil`
+are two customers, each with their own sums, and `P-1` and `P–1` are two parcels, which are both
+billed.
