@@ -1,5 +1,5 @@
-// Turns a day's scans into one line for each parcel, which is billed or held.
-import ./manifests { Column, Scan }
+// Turns scans into one line for each parcel, which is billed or held.
+import ./manifests { Column, Row, Scan }
 import ./money { Money, Price }
 import ./parcels { Postcode }
 import ./quotes { Quote, Stop, cents_for, charges_for, is_stopped }
@@ -28,17 +28,17 @@ pub fn Billed.change(self) -> Money? {
 }
 
 pub type Hold =
-  | bad_cell(row: Int, column: Column)
+  | bad_cell(row: Row, column: Column)
   | disagreement
   | unknown_zone(why: UnknownZone, postcode: Postcode)
   | stopped(Stop)
 
 pub type Outcome = billed(Billed) | held(Hold)
 
-pub data Line { customer: Text, parcel: Text, rows: List<Int>, outcome: Outcome }
+pub data Line { customer: Text, parcel: Text, rows: List<Row>, outcome: Outcome }
 
 // A scan with no parcel number stands by itself.
-type Identity = numbered(Text) | unnumbered(row: Int)
+type Identity = numbered(Text) | unnumbered(row: Row)
 
 fn identity(scan: Scan) -> Identity {
   if scan.parcel.is_empty() { :unnumbered(scan.row) } else { :numbered(scan.parcel) }

@@ -17,7 +17,7 @@ test "a parcel's charges are in the order of the table's list" {
 
 test "a parcel has one line, in the order of its first row and with that row's customer" {
   found = lines_of(["B,Cole,,,", ",Bolt,,,", "A,Acme,,,", "b,Dunn,,,", ",Bolt,,,", "a,Acme,,,"])
-  expect found.map(line => "{line.parcel}/{line.customer} {line.rows}")
+  expect found.map(line => "{line.parcel}/{line.customer} {line.rows.map(row => row.number)}")
     == ["B/Cole [2, 5]", "/Bolt [3]", "A/Acme [4, 7]", "/Bolt [6]"]
 }
 
@@ -35,7 +35,7 @@ test "rows that differ are held, even if they'd cost the same" {
 test "the earliest bad row comes before a disagreement, and that before an unknown zone" {
   nowhere = "P1,Acme,0500,1,1x1x1"
   expect outcome_of([nowhere, ferry, "P1,Acme,8100,1,", "P1,,8100,1,1x1x1"])
-    == :held(:bad_cell(4, :cm))
+    == :held(:bad_cell(Row { number: 4 }, :cm))
   expect outcome_of([nowhere, ferry]) == :held(:disagreement)
   expect Legacy.zone_for never called
   expect outcome_of([nowhere]) == :held(:unknown_zone(UnknownZone { answer: none }, "0500"))

@@ -1,6 +1,7 @@
 // Writes a bill as CSV.
 import csv
 import ./billing { Hold, Line }
+import ./manifests { Row }
 import ./money { Money }
 import ./reports
 import ./surcharges { Surcharge, total_name }
@@ -28,7 +29,7 @@ pub fn as_csv(
 }
 
 fn write_line(edit out: csv.Writer, line: Line, amount_count: Size, is_compared: Bool) {
-  rows = line.rows.map(row => "{row}").join(" ")
+  rows = line.rows.map(row => row_label(row)).join(" ")
   match line.outcome {
     :held(hold) => {
       blanks = List.filled(amount_count, Text(""))
@@ -69,9 +70,17 @@ fn write_row(edit out: csv.Writer, labels: [Str; 4], amounts: [Text], why: Str) 
 
 fn amount_or_blank(amount: Money?) -> Text { amount.map(known => "{known}") else "" }
 
+fn row_label(row: Row) -> Text {
+  if row.manifest is some(name) { "{name}:{row.number}" } else { "{row.number}" }
+}
+
+fn row_in_words(row: Row) -> Text {
+  if row.manifest is some(name) { "{name} row {row.number}" } else { "row {row.number}" }
+}
+
 fn hold_reason(hold: Hold) -> Text {
   match hold {
-    :bad_cell(row, column) => "row {row}: bad {column.name}"
+    :bad_cell(row, column) => "{row_in_words(row)}: bad {column.name}"
     :disagreement => "its rows disagree"
     :unknown_zone(why, postcode) => reports.zone_reason(why, postcode)
     :stopped(stop) => reports.stop_reason(stop)

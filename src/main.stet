@@ -57,7 +57,8 @@ fn read_table(file: cli.File) -> Tariff {
 
 fn read_manifest(file: cli.File) -> List<Scan> {
   text = read_input(file)
-  manifests.parse(text) catch e {
+  var reader = manifests.Reader()
+  reader.parse(text) catch e {
     fail Failure { exit: :bad_input, message: "{file}: {e.problem}" }
   }
 }

@@ -13,15 +13,23 @@ pub data InvalidManifest { problem: Text }
 // What a row asks to have priced, or else its first bad cell.
 pub type Reading = good(Request) | bad(Column)
 
-// `row` is the number that a spreadsheet shows beside it. The names are spelled as the manifest
-// first writes them, so `==` tells whether two are the same. A blank one is empty.
-pub data Scan { row: Int, parcel: Text, customer: Text, reading: Reading }
+// `number` is what a spreadsheet shows beside the row. A bill's only manifest goes unnamed.
+pub data Row { manifest: Text? = none, number: Int }
 
-pub fn parse(text: Str) -> List<Scan> {
-  read_scans(text) catch csv.ParseError(e) { fail InvalidManifest { problem: "{e}" } }
+// The names are spelled as the bill's manifests first write them, so `==` tells whether two are the
+// same. A blank one is empty.
+pub data Scan { row: Row, parcel: Text, customer: Text, reading: Reading }
+
+// Reads one bill's manifests in turn, and carries the spellings from each to the next.
+pub type Reader { parcels: Spellings, customers: Spellings }
+
+pub fn Reader.new() -> Reader { Reader { parcels: Spellings(), customers: Spellings() } }
+
+pub fn Reader.parse(edit self, text: Str, manifest: Text? = none) -> List<Scan> {
+  @read_scans(text, manifest) catch csv.ParseError(e) { fail InvalidManifest { problem: "{e}" } }
 }
 
-fn read_scans(text: Str) -> List<Scan> {
+fn Reader.read_scans(edit self, text: Str, manifest: Text?) -> List<Scan> {
   // A named reader would refuse other columns that share a name, and a blank row that's short.
   var reader = csv.reader(text, ',')
   header: List<Text> = if next_filled(edit reader) {
@@ -31,7 +39,7 @@ fn read_scans(text: Str) -> List<Scan> {
   }
 
   places = places_in(header)
-  var scans = List<Scan>(), parcels = Spellings(), customers = Spellings()
+  var scans = List<Scan>()
   while next_filled(edit reader) {
     if reader.row.size != header.size {
       fail csv.ParseError { line: reader.line, kind: :wrong_cell_count }
@@ -40,9 +48,9 @@ fn read_scans(text: Str) -> List<Scan> {
     [parcel, customer, to, kg, cm] =
       places.map(at => unicode.trim(reader.row[at])) else panic("each column has a place")
     scans.push(Scan {
-      row: reader.row_number,
-      parcel: parcels.first(parcel),
-      customer: customers.first(customer),
+      row: Row { manifest, number: reader.row_number },
+      parcel: @parcels.first(parcel),
+      customer: @customers.first(customer),
       reading: read_cells(parcel, customer, to, kg, cm),
     })
   }

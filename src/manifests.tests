@@ -2,6 +2,11 @@ import cli
 
 const header = "parcel,customer,to,kg,cm\n"
 
+fn parse(text: Str) -> List<Scan> {
+  var reader = Reader()
+  reader.parse(text)
+}
+
 fn reading_of(row: Str) -> Reading { parse(header + row)[0].reading }
 
 fn expect_refused(text: Str, problem: Str) {
@@ -13,22 +18,33 @@ test "the columns come in any order and capitals, among others that may share a 
   expect parse(
     "\u{feff}note, KG ,Customer,note,CM,,To,parcel\r\n"
       + "a,\u{a0}2.5 , Acme ,b, 210x20x30,c,8100 ,\tP1\r\n"
-  ) == [Scan { row: 2, parcel: "P1", customer: "Acme", reading: :good(request) }]
+  ) == [Scan { row: Row { number: 2 }, parcel: "P1", customer: "Acme", reading: :good(request) }]
 }
 
 test "rows are numbered as in a spreadsheet, and blank ones of any length are skipped" {
   text = ",,\n{header}\nP1,\"Two\nlines\",,,\n,,,,\n  \n,\u{200b},,,,,,\nP2,,,,"
-  expect parse(text).map(scan => scan.row) == [4, 8]
+  expect parse(text).map(scan => scan.row.number) == [4, 8]
 }
 
 test "a row with only another column filled in is a scan" {
   expect parse("time,{header}08:01,,,,,")
-    == [Scan { row: 2, parcel: "", customer: "", reading: :bad(:parcel) }]
+    == [Scan { row: Row { number: 2 }, parcel: "", customer: "", reading: :bad(:parcel) }]
 }
 
 test "parcels and customers each keep their own first spelling" {
   scans = parse("{header}p1,P1,,,\nP1,p1,,,\n\u{200b},\u{ad},3000,,")
   expect scans.map(scan => "{scan.parcel}/{scan.customer}") == ["p1/P1", "p1/P1", "/"]
+}
+
+test "each manifest has its own header and row numbers, but a name keeps its first spelling" {
+  var reader = Reader()
+  monday = reader.parse("{header}p1,Acme,,,", "mon.csv")
+  tuesday = reader.parse("\ncustomer,cm,kg,to,parcel\nACME,,,,P1\nBolt,,,,P2", "tue.csv")
+  expect (monday + tuesday).map(scan => (scan.row, "{scan.parcel}/{scan.customer}")) == [
+    (Row { manifest: "mon.csv", number: 2 }, "p1/Acme"),
+    (Row { manifest: "tue.csv", number: 3 }, "p1/Acme"),
+    (Row { manifest: "tue.csv", number: 4 }, "P2/Bolt"),
+  ]
 }
 
 test "a row's first bad cell is the one that's named" {

@@ -31,5 +31,6 @@ pub fn manifest_of(rows: [Str]) -> Text { "parcel,customer,to,kg,cm\n" + rows.jo
 
 // Returns the billed and held lines for a manifest with these rows.
 pub fn lines_of(rows: [Str], tariff: Str = supplied()) -> List<billing.Line> {
-  billing.lines(tariffs.parse(tariff), manifests.parse(manifest_of(rows)))
+  var reader = manifests.Reader()
+  billing.lines(tariffs.parse(tariff), reader.parse(manifest_of(rows)))
 }
