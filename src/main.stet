@@ -23,7 +23,9 @@ type Command =
   | quote(table: cli.File, Request)  // price a parcel, and show the rule behind each charge
   | check(table: cli.File)  // find the table's gaps and conflicts
   | compare(table: cli.File)  // find parcels that the old code prices differently
-  | bill(table: cli.File, manifest: cli.File, BillOptions)  // bill a day's scans
+  | bill(table: cli.File, manifest: ManifestFiles, BillOptions)  // bill one or more days' scans
+
+type ManifestFiles = List<cli.File> where it.size > 0
 
 data BillOptions {
   against: cli.File?,  // also price the parcels by another table, or by the old code if it's "old"
@@ -55,10 +57,19 @@ fn read_table(file: cli.File) -> Tariff {
   }
 }
 
-fn read_manifest(file: cli.File) -> List<Scan> {
+// The scans make one list, so that a parcel in two manifests is still billed once.
+fn read_manifests(files: [cli.File]) -> List<Scan> {
+  var reader = manifests.Reader(), scans = List<Scan>()
+  for file in files {
+    scans.append(read_manifest(edit reader, file, is_named: files.size > 1))
+  }
+
+  scans
+}
+
+fn read_manifest(edit reader: manifests.Reader, file: cli.File, is_named: Bool) -> List<Scan> {
   text = read_input(file)
-  var reader = manifests.Reader()
-  reader.parse(text) catch e {
+  reader.parse(text, if is_named { file.text() } else { none }) catch e {
     fail Failure { exit: :bad_input, message: "{file}: {e.problem}" }
   }
 }
@@ -186,7 +197,7 @@ spec fn are_lines_for(lines: [Line], tariff: Tariff, scans: [Scan], against: Bas
 }
 
 fn bill(tariff: Tariff, scans: [Scan], against: Baseline?) -> Exit {
-  // The bill is made of this manifest's lines and their sums, under this table's surcharges.
+  // The bill is made of these scans' lines and their sums, under this table's surcharges.
   claim before bills.as_csv(surcharges, lines, sums, has_was) {
     identical(surcharges, tariff.surcharges)
       and are_lines_for(lines, tariff, scans, against)
@@ -204,7 +215,7 @@ fn bill(tariff: Tariff, scans: [Scan], against: Baseline?) -> Exit {
   claim if succeeds { print.calls.size == 1 }
   claim if fails glue.LibraryError(_) { print never called }
 
-  // No parcel stops the day, and the exit code says whether any is held.
+  // No parcel stops the bill, and the exit code says whether any is held.
   claim if fails Failure(_) { print failed Failure }
   claim if succeeds {
     any bills.as_csv(_, lines, _, _) returned _ {
@@ -233,9 +244,9 @@ fn run(command: Command) -> Exit {
   claim before check(rules) { was_read(rules) }
   claim before compare(rules) { was_read(rules) }
   claim before bill(tariff, scans, against) {
-    command is :bill(file, manifest, options)
+    command is :bill(file, files, options)
       and any read_table(named) returned read { named == file and identical(read, tariff) }
-      and any read_manifest(named) returned read { named == manifest and read == scans }
+      and any read_manifests(named) returned read { named == files and read == scans }
       and (against is none) == (options.against is none)
       and if against is some(:other_table(rules)) { was_read(rules) }
   }
@@ -256,10 +267,10 @@ fn run(command: Command) -> Exit {
     :quote(file, request) => quote(read_table(file), request)
     :check(file) => check(read_table(file).rules)
     :compare(file) => compare(read_table(file).rules)
-    :bill(file, manifest, options) => {
+    :bill(file, files, options) => {
       tariff = read_table(file)
       against = options.against.map(other => read_baseline(other))
-      bill(tariff, read_manifest(manifest), against)
+      bill(tariff, read_manifests(files), against)
     }
   }
 }

@@ -1,4 +1,4 @@
-// Adds up a bill's lines, for each customer and for the whole day.
+// Adds up a bill's lines, for each customer and for them all.
 import ./billing { Line }
 import ./money { Money }
 
