@@ -1,8 +1,8 @@
 #!/usr/bin/env python3
 """Holds the built program's bills, byte for byte, to a plain model of the ticket's rules.
 
-The manifests are random and untidy. Most are small, so that names often clash, and one has the
-200,000 rows of a large day.
+The manifests are random and untidy. Most are small, so that names often clash, within a manifest
+and between them. One bill has the 200,000 rows of a large day, and another those of a month.
 """
 import csv
 import io
@@ -83,7 +83,7 @@ def key(name):
     return " ".join(name.replace("\u200b", "").casefold().split())
 
 
-def read_scan(row, cells):
+def read_scan(name, row, cells):
     parcel, customer, to, kg, cm = cells
     for column, is_good in [
         ("parcel", key(parcel)),
@@ -93,7 +93,7 @@ def read_scan(row, cells):
         ("cm", re.fullmatch(r"\d+x\d+x\d+", cm) and all(0 < int(n) <= 270 for n in cm.split("x"))),
     ]:
         if not is_good:
-            raise Held(f"row {row}: bad {column}")
+            raise Held((f"{name} " if name else "") + f"row {row}: bad {column}")
     return key(customer), to, Decimal(kg), tuple(sorted(map(int, cm.split("x"))))
 
 
@@ -106,20 +106,22 @@ def other_total(against, to, kg, sides):
         return None
 
 
-def bill(rows, against):
-    """Returns the exit code and the output, for a manifest with these rows below its header."""
+def bill(manifests, against):
+    """Returns the exit code and the output, given the rows below each named manifest's header."""
     parcels, spellings = {}, {"": ""}
-    for row, typed in enumerate(rows, 2):
-        cells = [cell.strip() for cell in typed]
-        if any(map(key, cells)):
-            parcels.setdefault(key(cells[0]) or row, []).append((row, cells))
-            spellings.setdefault(key(cells[1]), cells[1])
+    for name, rows in manifests.items():
+        for row, typed in enumerate(rows, 2):
+            cells = [cell.strip() for cell in typed]
+            if any(map(key, cells)):
+                scan = (name if len(manifests) > 1 else None, row, cells)
+                parcels.setdefault(key(cells[0]) or (name, row), []).append(scan)
+                spellings.setdefault(key(cells[1]), cells[1])
 
     headings = [*NEW.names, "total", *(["was", "change"] if against else [])]
     lines = []
     for scans in parcels.values():
-        parcel, customer = scans[0][1][:2]
-        numbers = " ".join(str(row) for row, _ in scans)
+        parcel, customer = scans[0][2][:2]
+        numbers = " ".join(f"{name}:{row}" if name else str(row) for name, row, _ in scans)
         labels = [spellings[key(customer)], parcel if key(parcel) else "", numbers]
         try:
             readings = {read_scan(*scan) for scan in scans}
@@ -191,18 +193,21 @@ def random_rows(rng, count):
         yield [typed(cells[0]), typed(cells[1]), *cells[2:]] if rng.random() < 0.97 else [""] * 5
 
 
-def check(seed, count, options):
+def check(seed, count, options, days=1):
     rng = random.Random(seed)
     rows = list(random_rows(rng, count))
-    order = rng.sample(range(5), 5)
+    cuts = [0, *sorted(rng.randint(0, count) for _ in range(days - 1)), count]
+    manifests = {f"day {days - day}.csv": rows[cuts[day] : cuts[day + 1]] for day in range(days)}
     header = ["Parcel", "customer", "TO", "kg", " cm"]
-    text = as_csv([row[at] for at in order] for row in [header, *rows])
-    Path("manifest.csv").write_text(text, encoding="utf-8")
+    for name, own in manifests.items():
+        order = rng.sample(range(5), 5)
+        text = as_csv([row[at] for at in order] for row in [header, *own])
+        Path(name).write_text(text, encoding="utf-8")
     for against in options:
-        command = [os.environ["PROGRAM"], "bill", "new.csv", "manifest.csv"]
+        command = [os.environ["PROGRAM"], "bill", "new.csv", *manifests]
         command += ["--against", against] if against else []
         answer = subprocess.run(command, stdout=subprocess.PIPE, timeout=60)
-        code, expected = bill(rows, against)
+        code, expected = bill(manifests, against)
         for got, wanted in zip(answer.stdout.decode().split("\n"), expected.split("\n")):
             assert got == wanted, f"seed {seed}, against {against}: {got!r} isn't {wanted!r}"
         assert (answer.returncode, answer.stdout.decode()) == (code, expected), f"seed {seed}"
@@ -212,5 +217,7 @@ for name, text in TABLES.items():
     Path(name).write_text(text)
 for seed in range(30):
     check(seed, seed, [None, "old", "last.csv"])
+    check(100 + seed, seed, [None, "old", "last.csv"], days=2 + seed % 4)
 check(30, 2000, [None, "last.csv"])
 check(31, 200_000, ["old"])
+check(32, 200_000, ["last.csv"], days=25)

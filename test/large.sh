@@ -63,6 +63,11 @@ expect_end 0 'all,,,,6800000\.00,800000\.00,800000\.00,8400000\.00,8600000\.00,-
 manifest 200000 1 > stuck.csv
 expect_end 0 'all,,,,34\.00,4\.00,4\.00,42\.00,1 billed; 0 held' bill coarse.csv stuck.csv
 
+# The same 8,000 parcels on each of a month's 25 days are still billed once.
+for day in $(seq 25); do manifest 8000 8000 > "month-$day.csv"; done
+expect_end 0 'all,,,,272000\.00,32000\.00,32000\.00,336000\.00,8000 billed; 0 held' \
+  bill coarse.csv month-*.csv
+
 manifest 20 20 > few.csv
 expect_end 0 'all,,,\(,20\.00\)*,40000\.00,150740\.00,-110740\.00,20 billed; 0 held' \
   bill many.csv few.csv --against fine.csv
