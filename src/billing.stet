@@ -59,9 +59,10 @@ spec fn are_same_sides(first: Sides, second: Sides) -> Bool {
     or other == (c, b, a)
 }
 
-spec fn have_own_rows(scans: [Scan]) -> Bool {
-  every i in 0..scans.size {
-    every j in 0..i { scans[i].row != scans[j].row }
+// A row is only repeated if its manifest is named twice, and then it has the same parcel.
+spec fn has_one_parcel_per_row(scans: [Scan]) -> Bool {
+  every first in scans {
+    every second in scans { first.row != second.row or first.parcel == second.parcel }
   }
 }
 
@@ -158,7 +159,7 @@ pub fn lines(tariff: Tariff, scans: [Scan]) -> List<Line> {
     }
   }
 
-  claim if succeeds and have_own_rows(scans) {
+  claim if succeeds and has_one_parcel_per_row(scans) {
     every i in 0..result.size {
       every j in 0..i {
         every row in result[i].rows { not result[j].rows.has(row) }
@@ -190,6 +191,20 @@ pub fn lines(tariff: Tariff, scans: [Scan]) -> List<Line> {
   prove every i in 0..found.size {
     every row in found[i].rows {
       any scan in groups[i] { scan.row == row }
+    }
+  }
+
+  prove every i in 0..groups.size {
+    every scan in groups[i] { scans.has(scan) and is_same_parcel(scan, groups[i][0]) }
+  }
+
+  prove if has_one_parcel_per_row(scans) {
+    every i in 0..groups.size {
+      every j in 0..i {
+        every later in groups[i] {
+          every earlier in groups[j] { later.row != earlier.row }
+        }
+      }
     }
   }
 

@@ -59,6 +59,21 @@ fn read_table(file: cli.File) -> Tariff {
 
 // The scans make one list, so that a parcel in two manifests is still billed once.
 fn read_manifests(files: [cli.File]) -> List<Scan> {
+  // No manifest is left out, nor any of its scans, and no other scan is added.
+  claim if succeeds {
+    every file in files {
+      any read_manifest(file: named) returned read {
+        named == file and every scan in read { result.has(scan) }
+      }
+    }
+  }
+
+  claim if succeeds {
+    every scan in result {
+      any read_manifest(file: named) returned read { files.has(named) and read.has(scan) }
+    }
+  }
+
   var reader = manifests.Reader(), scans = List<Scan>()
   for file in files {
     scans.append(read_manifest(edit reader, file, is_named: files.size > 1))
