@@ -68,6 +68,7 @@
   parcel's second scan. Their line of sums is placed by their first billed or held line.
 - A manifest whose name is typed twice changes no amount or count. Its rows are just listed twice.
   Under another name, its rows with no parcel number are held a second time.
+- A bill is always UTF-8, so a byte of a manifest's name that isn't is shown as a stand-in character.
 - A mistake in either table is reported before one in a manifest.
 - A surcharge may be named `why`, `was` or as another of a bill's own columns, which then has that
   heading twice.

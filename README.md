@@ -2,8 +2,8 @@
 
 Prices a depot's parcel surcharges from a table that a clerk can edit, [tariff.csv](tariff.csv), in
 place of the nested conditions in [legacy/depot.py](legacy/depot.py). It still asks that Python
-module for a postal code's zone, and can compare any table with its prices. It also bills a day's
-manifest of parcels.
+module for a postal code's zone, and can compare any table with its prices. It also bills the
+parcels in one or more days' manifests.
 
 Build it with `stet build`, which needs Python 3.11 or later and a C compiler. That writes tmp/main,
 and tmp/main.foreign, which has to stay beside it.
@@ -60,8 +60,26 @@ charges, and `--against OTHER` what another table does.
     customer,Acme,,,4.50,18.00,8.05,30.55,30.54,0.01,1 billed; 1 held
     all,,,,4.50,18.00,8.05,30.55,30.54,0.01,1 billed; 1 held
 
-200,000 rows take one to three seconds and about 230 MB. With a table of 7,500 rules, they take
-about ten seconds.
+Give it several manifests for one bill that covers them all.
+
+    $ cat tmp/mon.csv
+    parcel,customer,to,kg,cm
+    P1,Acme,8100,2.5,210x20x20
+    $ cat tmp/tue.csv
+    parcel,customer,to,kg,cm
+    P2,ACME,3000,21,30x30x30
+    P3,Acme,3000,heavy,10x10x10
+    P1,Acme,8100,2.5,210x20x20
+    $ tmp/main bill tariff.csv tmp/mon.csv tmp/tue.csv
+    line,customer,parcel,rows,weight,size,area,total,why
+    billed,Acme,P1,tmp/mon.csv:2 tmp/tue.csv:4,0.00,18.00,7.00,25.00,W1; S4; A5
+    billed,Acme,P2,tmp/tue.csv:2,4.50,0.00,0.00,4.50,W3; S1; A1
+    held,Acme,P3,tmp/tue.csv:3,,,,,tmp/tue.csv row 3: bad kg
+    customer,Acme,,,4.50,18.00,7.00,29.50,2 billed; 1 held
+    all,,,,4.50,18.00,7.00,29.50,2 billed; 1 held
+
+200,000 rows, in one manifest or in 25, take one to three seconds and about 230 MB. With a table of
+7,500 rules, they take about ten seconds.
 
 The exit code is 1 if a quote stops, something is found or a parcel is held, 2 for a bad option,
 table or manifest, and 3 if the old code raises an error or output is lost. It's 101 if the Python
@@ -142,6 +160,16 @@ With `--against`, `was` is the other total, and `change` is the total less that.
 table stops the quote, both are blank, and the parcel is still billed, but marked `not compared`.
 Lines of sums count such parcels, and leave them out of `was` and `change`.
 
+### Several manifests
+Each has its own header, order of columns and row numbers. Their rows are billed as if they were in
+one manifest, in the order given, and a row's number comes with its manifest's name, as you typed
+it. If any is refused, there's no bill, and the message names the first.
+
+**A parcel that's in two manifests has one line,** among the first one's parcels, with all its rows.
+It's billed once if they agree, and is held if they don't or if any is bad. So a week can come to
+less than its daily bills do. A bill knows nothing of other bills, so a parcel that's in two weeks'
+manifests is on both weeks' bills.
+
 ## What's proved, and what isn't
 The proofs hold for any rules, list and scans once they've been read, any parcel, and any answers
 from the Python. They start at those and the options, and stop at the values that src/reports.stet
@@ -177,15 +205,17 @@ every listed one has a rule, and none is named `total`.
 - It passes a table exactly when it has no example to show.
 
 **Proved of `bill`:**
+- The bill is made from every scan that was read from each of the manifests, and from no others.
 - Every scan is on exactly one billed or held line, which has all of that parcel's rows and no
-  others. No parcel number has two lines. Numbering the rows, and telling which spellings are one
-  parcel or customer, is only tested.
+  others. No parcel number has two lines, even if it's in several manifests. Giving each row its
+  number and its manifest's name, and telling which spellings are one parcel or customer, within a
+  manifest or between them, is only tested.
 - A parcel is billed exactly when its rows are readable, agree, and have a quote in the zone that
   the old lookup gave. It has that quote's total, and each of its charges in that surcharge's column.
 - A held parcel has no amounts, and its reason is the first of the three that applies. A bad row is
   the parcel's earliest.
-- Each customer's amounts and counts, and those of `all`, are the sums of their lines, to the cent.
-  Just the customers on those lines have sums, apart from a blank one.
+- Each customer's amounts and counts, and those of `all`, are the sums of their lines from all the
+  manifests, to the cent. Just the customers on those lines have sums, apart from a blank one.
 - `--against` changes nothing on a line but `was` and `change`. `was` is the Python's total for that
   parcel and postal code, or the other table's, and is missing exactly when that table stops the
   quote. `change` is the total less `was`.
@@ -205,8 +235,11 @@ every listed one has a rule, and none is named `total`.
   the list's names, refusing a missing, second or malformed list, and the row that's shown to add.
 - Reading a manifest, including which cell of a row is its first bad one, and choosing between the
   old code and a table for `--against`.
-- The order of a bill's lines, and writing them as CSV. test/bill_model.py holds whole bills to a
-  plain model, on random manifests of up to 200,000 rows.
+- That the manifests are taken in the order given, which also decides a parcel's earliest row and
+  the refused manifest that's named.
+- The order of a bill's lines, and writing them as CSV, with no manifest's name if there's only one.
+  test/bill_model.py holds whole bills to a plain model, on up to 25 random manifests with up to
+  200,000 rows in all.
 - That each charge is printed as one line, with one total after them.
 - That the rules' order never changes a price.
 - That `compare` tries both ends of a zone's postal codes, and goes just below and just above each
