@@ -184,6 +184,9 @@ pub fn lines(tariff: Tariff, scans: [Scan]) -> List<Line> {
     found.push(line_for(tariff, own))
   }
 
+  // Without this step, it takes a long search to prove that no parcel has two lines.
+  prove every i in 0..found.size { found[i].parcel == groups[i][0].parcel }
+
   prove every i in 0..found.size {
     every scan in groups[i] { found[i].rows.has(scan.row) }
   }
