@@ -171,9 +171,9 @@ less than its daily bills do. A bill knows nothing of other bills, so a parcel t
 manifests is on both weeks' bills.
 
 ## What's proved, and what isn't
-The proofs hold for any rules, list and scans once they've been read, any parcel, and any answers
-from the Python. They start at those and the options, and stop at the values that src/reports.stet
-and src/bills.stet put in words.
+The proofs cover working out an answer, for any table, manifests and parcel, and whatever the Python
+returns. Reading the files and options, and writing the answer out as text or CSV, are only tested.
+The proofs don't rule out a crash or a long wait.
 
 **Proved of every command:** it only works on a table in which every rule's surcharge is listed,
 every listed one has a rule, and none is named `total`.
@@ -184,57 +184,59 @@ every listed one has a rule, and none is named `total`.
   the kind of space, are one surcharge.
 - Each charge is the first rule for its surcharge that fits the parcel, no surcharge is left out,
   and the total is their sum.
-- The rules stop a quote exactly when the parcel is in a gap or a conflict, and the one that's named
-  is real. The only other reason for "no quote" is an unknown zone.
+- A quote stops exactly when its zone is unknown, or the parcel is in a gap or a conflict. A gap or
+  a conflict that it names is real.
 - The quote that's printed is for the weight and sides that were asked for, in the zone that the old
   lookup gave for that postal code. Without a known zone, none is printed.
 
 **Proved of `check`:**
 - It passes a table exactly when no parcel is in a gap or a conflict.
-- Each flaw has a parcel in it, and the surcharge or the two rules that it names are at fault for
-  every parcel in it.
-- Every gap is found under its surcharge, and every conflict under its two rules, wherever they lie.
+- Each gap or conflict that it reports has a parcel in it, and the surcharge or the two rules that
+  it names are at fault for every such parcel.
+- None is missed. Every gap is reported with its surcharge, and every conflict with its two rules.
 
 **Proved of `compare`:**
 - An example's old total is that of the Python's invoice for that parcel and postal code. Its new
   total is what the table charges there, or none if the quote stops. The two differ, and the cause
   that's named is true of that parcel.
-- No changed price is missed, **so long as the old prices depend only on the zone and on the bands
-  listed in src/probes.stet.** Then, for any parcel to any postal code with a known zone, if its
-  total changes, each cause has an example. If its quote stops, one of the reasons has.
+- No changed total is missed, **so long as the old prices depend only on the zone and on the bands
+  of weight, length and size listed in src/probes.stet.** If any parcel's total changes, there's an
+  example for each cause of that. If its quote stops, there's one for at least one of the reasons.
 - It passes a table exactly when it has no example to show.
+
+Those leave out postal codes with no known zone. The old code priced them, and no table can.
 
 **Proved of `bill`:**
 - The bill is made from every scan that was read from each of the manifests, and from no others.
 - Every scan is on exactly one billed or held line, which has all of that parcel's rows and no
-  others. No parcel number has two lines, even if it's in several manifests. Giving each row its
-  number and its manifest's name, and telling which spellings are one parcel or customer, within a
-  manifest or between them, is only tested.
+  others. No parcel has two lines, even if it's in several manifests. Telling which rows are for the
+  same parcel or customer, by their spelling, is only tested.
 - A parcel is billed exactly when its rows are readable, agree, and have a quote in the zone that
   the old lookup gave. It has that quote's total, and each of its charges in that surcharge's column.
-- A held parcel has no amounts, and its reason is the first of the three that applies. A bad row is
-  the parcel's earliest.
+- A held parcel has no amounts, and its reason is the first of the three above that applies. If
+  several of its rows are bad, the earliest is named.
 - Each customer's amounts and counts, and those of `all`, are the sums of their lines from all the
-  manifests, to the cent. Just the customers on those lines have sums, apart from a blank one.
-- `--against` changes nothing on a line but `was` and `change`. `was` is the Python's total for that
-  parcel and postal code, or the other table's, and is missing exactly when that table stops the
-  quote. `change` is the total less `was`.
-- If the old code raises an error, nothing is printed. Once a bill is printed, the command ends as
-  held exactly when a parcel is.
+  manifests, to the cent. Every customer on a line has sums, unless blank, and nobody else has.
+- `--against` never changes what's billed or held. `was` is the parcel's total by the old code or
+  the other table, and is blank exactly when that table stops the quote. `change` is the total less
+  `was`. Picking the table or code that you named is only tested.
+- If the old code raises an error, no part of a bill is printed.
+- A printed bill counts as a success exactly when no parcel is held.
 
 **Only tested:**
-- That condition on the old prices. test/old_bands.py runs the real Python on whole bands in place
-  of numbers, for every zone and combination of bands. It fails if the code looks at the postal code
-  itself, or at anything that differs within a band. It takes the Python to keep no state.
-- The supplied table gives the old prices. `compare` passes it, which with the above covers every
-  parcel's total. Other tests match each charge at every gram, every length and size, and every
-  postal code with a known zone, though not at every combination of those.
-- The other ways in which two names are one: capitals, extra spaces, dashes, apostrophes, quotation
-  marks and forms such as ligatures. Also the refusal of a name that could pass for another.
+- That the old prices depend only on the zone and the bands. test/old_bands.py checks that on the
+  real Python, for every zone and combination of bands, assuming that it remembers nothing between
+  calls. `compare` doesn't check it, so after an edit to legacy/depot.py, run that test. Build again
+  too, since the program runs its own copy of that file.
+- That the supplied table gives the old prices wherever the zone is known. `compare` passes it,
+  which with the above covers every such parcel's total. Other tests match each charge at every
+  gram, length, size and postal code, though not at every combination of those.
+- The other ways in which two names are one surcharge: capitals, extra spaces, dashes, apostrophes,
+  quotation marks and forms such as ligatures. Also refusing a name that could pass for another.
 - Reading the table and the options, apart from the three numbers in `--cm`. That includes reading
   the list's names, refusing a missing, second or malformed list, and the row that's shown to add.
-- Reading a manifest, including which cell of a row is its first bad one, and choosing between the
-  old code and a table for `--against`.
+- Reading a manifest: that each row becomes a scan, with its own number and its manifest's name, and
+  which of its cells is the first bad one.
 - That the manifests are taken in the order given, which also decides a parcel's earliest row and
   the refused manifest that's named.
 - The order of a bill's lines, and writing them as CSV, with no manifest's name if there's only one.
@@ -248,9 +250,9 @@ every listed one has a rule, and none is named `total`.
 - The exit codes, and all the wording and the numbers as they're written out.
 - `compare`'s counts, and the postal codes that it lists as not compared.
 
-**Checked on every call:** the zones and amounts that the Python returns, that there's one invoice
-for each parcel, that a changed total has a cause to name, and that a bill's sums don't overflow.
-Nothing is proved about the Python, which runs in a sandbox.
+**Checked on every call:** that the Python's zone is a known one, that it gives one invoice for each
+parcel, with prices in whole cents and in range, that a changed total has a cause to name, and that
+a bill's sums don't overflow. Nothing is proved about the Python, which runs in a sandbox.
 
 **Not caught:** the list is taken at its word, and resemblance is never guessed at. If it has both
 `two-man` and `two man`, or `toll` and `to11`, they're two surcharges, each with its own line on the
