@@ -47,3 +47,56 @@ I saw each of these. None breaks the spec, but each could cost someone money.
 These are as you've already decided, and as README.md says: `P-1` and `P–1` are both billed, a table
 that lists `toll` and `to11` charges both, and parcels to 0000–0999 or 9900–9999 get no price, though
 the old code gave them one.
+
+## 2027-01-06, a second review, at 7df8c83
+**No bug found.**
+
+### What I tried, in the built program
+- 400 random tables with limits at the depot's extremes, against a model of my own. It agreed on
+  which are refused, on the `where:` wording of 2,924 gaps and conflicts, and on whether 1,101 quotes
+  stop and the conditions that they show. The supplied table, cut short at each byte, is refused
+  unless only its last line end is lost.
+- Repeated, empty and misplaced options, and manifests named like options. Manifests in UTF-16, with
+  lone CRs or semicolons, with 60 other columns or a million blank rows, and with look-alike names.
+- A stray depot.py in the folder or on PYTHONPATH, an empty environment, and a missing main.foreign.
+- Eight bills at once, files replaced during a bill, a Python paused for a minute, and a slow reader.
+  Each gave the same bill. An interrupted `compare` left no Python running.
+- 200,000 rows for one parcel, with no parcel numbers, or for 200,000 customers: at most about 3 s.
+  With 103 surcharges, the last takes 22 s and 1.6 GB.
+
+### For the owner to decide
+I saw each of these. None breaks the spec, but the first four could cost someone money.
+
+1. **Two customers can be billed as one.** `Ilık` and `İlik` are different names in Turkish, but this
+   bills all 40.04 to Ilık, with exit code 0, and İlik is nowhere on the bill. `Kır` and `Kir` are
+   one customer too, and so are `Weiß` and `Weiss`. That follows from NOTES.md's rule on capitals.
+   Do you want that rule for customers?
+
+       parcel,customer,to,kg,cm
+       P1,Ilık,8100,1,1x1x1
+       P2,İlik,8100,60,1x1x1
+
+2. **A parcel number that's been spoiled is taken at its word.** A spreadsheet may save `00123` as
+   `123`, and a parcel that's scanned as both is billed twice. It may save two long numbers as
+   `3.40434E+17`, and two like boxes for one customer and postal code are then billed once. So are
+   two that are numbered `N/A`. The exit code is 0. Do manifests ever go through a spreadsheet?
+3. **In `compare`, an edit that you meant can hide a slip in the same rule.** Change 60 cm to 65 in
+   A2 and A4, and it shows a 61 cm parcel going from 3.50 to 0.00. Now also change 2 kg to 20 in A2
+   and A3. `check` passes, and `compare` shows that same one example, with only its counts changed,
+   though 15 kg to 7000 now goes free. Should it say how far each change reaches?
+4. **Ditto marks can hide a rule,** as the first review found of scans. With these rows in place of
+   A6, A7 is part of A6's reason. So `check` and `compare` both pass, and 60 kg to 8100 is quoted
+   33.04, where the conflict would have stopped it. Should a line break in a cell be refused?
+
+       A6,area,island,from 21,any,any,8.04,"
+       A7,area,island,over 50,any,any,15.00,"
+
+5. **`check` lists every conflicting pair, however many.** I wrote bands as `up to 1`, `up to 2` and
+   so on, as if the first match won. For 70 weights, 9 lengths and 4 zones, it prints 783,900
+   conflicts. With 27 lengths it prints 7 million, in 14 s, and needs 6.6 GB of memory. Would the
+   first few and a count do?
+6. **An option that's given twice keeps its last value,** with no warning. So
+   `--against old --against mine.csv` compares with mine.csv alone, and the bill doesn't say which.
+
+As you've already decided, `compare` is slow on fine bands. With 5 cm bands of both length and size,
+it takes over two and a half minutes.
