@@ -295,6 +295,36 @@ test "compare shows an edited price with a parcel and both totals" with scenario
     """))
 }
 
+test "compare shows a slip behind an edit to the same rule" with scenarios {
+  tariff = edited("up to 2,up to 60", "up to 20,up to 65")
+    .replace("over 2,", "over 20,")
+    .replace("over 60", "over 65")
+  expect_run(tariff, "compare t.csv", printed(1, """
+    Changed: A2 (row 13) charges 0.00 for area, where the old code charged 3.50
+      example: 0.001 kg, 61x1x1 cm to 4417 (remote)
+      old total 3.50, new total 0.00
+      reach: zone remote, weight 0.001 to 20 kg, length 1 to 65 cm, size 3 to 195 cm
+    {not_compared}
+    Different: 240 of the 26,928 parcels tried.
+    """))
+}
+
+test "a reach ends where real parcels do, and not where its rule does" with scenarios {
+  zone = "zone local or mainland or remote or island"
+  expect_run(edited("18.00", "19.00"), "compare t.csv", printed(1, """
+    Changed: S5 (row 11) charges 19.00 for size, where the old code charged 18.00
+      example: 0.001 kg, 101x100x100 cm to 1000 (local)
+      old total 18.00, new total 19.00
+      reach: {zone}, weight 0.001 to 70 kg, length 101 to 199 cm, size 301 to 597 cm
+    Changed: S4 (row 10) charges 19.00 for size, where the old code charged 18.00
+      example: 0.001 kg, 270x270x269 cm to 1000 (local)
+      old total 18.00, new total 19.00
+      reach: {zone}, weight 0.001 to 70 kg, length 200 to 270 cm, size 202 to 810 cm
+    {not_compared}
+    Different: 12,240 of the 21,080 parcels tried.
+    """))
+}
+
 test "compare shows a surcharge that's dropped from both the rules and the list" with scenarios {
   expect_run(without_rules_for("area").replace("; area", ""), "compare t.csv", printed(1, """
     Changed: the table has no area surcharge, where the old code charged 3.50
