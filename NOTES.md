@@ -20,7 +20,8 @@
 7. I'm never charged a surcharge that the table doesn't list, and every quote has exactly one line
    for each that it does.
 8. Once it has the right list, a table gives every answer that it gave before lists were needed,
-   apart from row numbers that the list has moved and the names `surcharges` and `total`.
+   apart from row numbers that the list has moved, the names `surcharges` and `total`, and
+   `compare`'s reaches.
 9. Every scan is on exactly one billed or held line, and no parcel is billed twice, however many of
    the bill's manifests it's in.
 10. A billed parcel pays exactly what its quote says, and a held one pays nothing.
@@ -28,6 +29,8 @@
     manifests, to the cent.
 12. `--against` never changes what's billed or held.
 13. With one manifest, the bill is exactly as it was before `bill` took several.
+14. Every parcel whose total changes is within the reach of each of its causes, and some such parcel
+    meets each bound shown.
 
 ## Other rules
 - A postal code is four digits. A parcel weighs at least a gram, and each side is at least 1 cm.

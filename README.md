@@ -37,11 +37,17 @@ cause of a difference.
     Changed: A6 (row 17) charges 8.05 for area, where the old code charged 8.04
       example: 21 kg, 1x1x1 cm to 8000 (island)
       old total 12.54, new total 12.55
+      reach: zone island, weight 21 to 70 kg, length 1 to 270 cm, size 3 to 810 cm
     Not compared: 0000 to 0999, where the old lookup gives no zone.
     Not compared: 9900 to 9999, where the old lookup gives the unknown zone "FIELDPOST".
     Different: 1,488 of the 21,080 parcels tried.
 
-That takes under a second. The combinations multiply, so 70 weight bands with 10 each of length and
+**Read each reach,** since a slip can have the same cause as an edit that you meant. It gives the
+zones, and the least and greatest of each measure, of all the parcels whose total changes with that
+cause, whether tried or not. Not every parcel within a reach need have changed. A "Stopped" entry,
+for a parcel that can no longer be quoted, has no reach.
+
+This takes under a second. The combinations multiply, so 70 weight bands with 10 each of length and
 size make 4 million parcels and take about half a minute. With 140 weight bands and 27 each of length
 and size, it's 39 million parcels and about seven minutes, with nothing printed until the end.
 

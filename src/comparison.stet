@@ -6,7 +6,7 @@ import ./money { Money, Price }
 import ./parcels { Parcel, Postcode }
 import ./probes { Probes, are_in_same_old_bands, is_priced_alike, stands_in }
 import ./quotes { Quote, Rule, Stop, cents_for, charges_for, is_reason, is_stopped }
-import ./regions { Shipment }
+import ./regions { Region, Shipment }
 import ./zones { District, UnknownZone, Zone, was_asked_about, was_found_in, was_named }
 
 // One edit changes many parcels' prices, so differences are grouped by what's behind them.
@@ -26,12 +26,16 @@ pub data Example {
 
 pub type Examples = Map<Cause, Example>
 
+// For each cause of a changed total, the smallest region with all the parcels that it changes.
+pub type Reaches = Map<Cause, Region>
+
 pub data Unpriced { first: Postcode, last: Postcode, why: UnknownZone }
 
 pub type Comparison {
   pub readonly tried: Int = 0,
   pub readonly different: Int = 0,
   pub readonly examples: Examples = Map(),
+  pub readonly reaches: Reaches = Map(),
   pub readonly unpriced: List<Unpriced> = [],
 }
   // Every example really has two different totals.
@@ -208,11 +212,18 @@ fn Comparison.add_postcode(
       }
     }
 
-    @add_batch(rules, probes.weighing(grams), postcode, zone)
+    @add_batch(rules, probes, probes.weighing(grams), postcode, zone)
   }
 }
 
-fn Comparison.add_batch(edit self, rules: [Rule], batch: [Parcel], postcode: Postcode, zone: Zone) {
+fn Comparison.add_batch(
+  edit self,
+  rules: [Rule],
+  probes: Probes,
+  batch: [Parcel],
+  postcode: Postcode,
+  zone: Zone,
+) {
   claim are_new_ones_real(@examples, old @examples, rules, [postcode], zone)
   claim keeps_causes(@examples, old @examples)
   claim if succeeds {
@@ -227,7 +238,7 @@ fn Comparison.add_batch(edit self, rules: [Rule], batch: [Parcel], postcode: Pos
 
   invoices = Legacy.invoices(postcode, batch)
   for at, invoice in invoices {
-    @add(rules, postcode, Shipment { zone, parcel: batch[at] }, invoice)
+    @add(rules, probes, postcode, Shipment { zone, parcel: batch[at] }, invoice)
   }
 
   prove every parcel: Parcel {
@@ -244,6 +255,7 @@ fn Comparison.add_batch(edit self, rules: [Rule], batch: [Parcel], postcode: Pos
 fn Comparison.add(
   edit self,
   rules: [Rule],
+  probes: Probes,
   postcode: Postcode,
   shipment: Shipment,
   invoice: Invoice,
@@ -286,6 +298,15 @@ fn Comparison.add(
     new_total: priced.total(),
     causes: found.size,
   })
+
+  widen(edit @reaches, found, probes.region_of(shipment))
+}
+
+fn widen(edit reaches: Reaches, found: [Cause], changed: Region) {
+  for cause in found {
+    edit reach = reaches.get_or_insert_by(cause, () => changed)
+    reach = reach.around(changed)
+  }
 }
 
 // The best example has the fewest causes, so that its totals show one edit by itself.

@@ -93,11 +93,11 @@ fn span_text(measure: Measure, span: Span) -> Text {
   if limits.is_empty() { "any" } else { limits.join(" ") }
 }
 
+fn zones_text(listed: [Zone]) -> Text { "zone " + listed.map(zone => zone.name).join(" or ") }
+
 pub fn describe(region: Region) -> Text {
   var parts = List<Text>()
-  if not Zone.all.all(zone => region.zones.has(zone)) {
-    parts.push("zone " + region.zones.map(zone => zone.name).join(" or "))
-  }
+  if not Zone.all.all(zone => region.zones.has(zone)) { parts.push(zones_text(region.zones)) }
 
   for measure in Measure.all {
     span = region.span(measure)
@@ -107,4 +107,16 @@ pub fn describe(region: Region) -> Text {
   }
 
   if parts.is_empty() { "any parcel" } else { parts.join(", ") }
+}
+
+// Gives every zone, and both ends of every measure, even where the region sets no limit.
+pub fn describe_in_full(region: Region) -> Text {
+  var text = zones_text(region.zones)
+  for measure in Measure.all {
+    span = region.span(measure)
+    (least, greatest) = (number_text(measure, span.from), number_text(measure, span.until - 1))
+    text += ", {measure.name} {least} to {greatest} {unit(measure)}"
+  }
+
+  text
 }

@@ -277,6 +277,8 @@ const not_compared = """
   Not compared: 9900 to 9999, where the old lookup gives the unknown zone "FIELDPOST".
   """
 
+const every_zone = "zone local or mainland or remote or island"
+
 test "compare passes the supplied table, and says what it left out" with scenarios {
   expect_run(
     supplied(),
@@ -290,6 +292,7 @@ test "compare shows an edited price with a parcel and both totals" with scenario
     Changed: A6 (row 17) charges 8.05 for area, where the old code charged 8.04
       example: 21 kg, 1x1x1 cm to 8000 (island)
       old total 12.54, new total 12.55
+      reach: zone island, weight 21 to 70 kg, length 1 to 270 cm, size 3 to 810 cm
     {not_compared}
     Different: 1,488 of the 21,080 parcels tried.
     """))
@@ -310,19 +313,26 @@ test "compare shows a slip behind an edit to the same rule" with scenarios {
 }
 
 test "a reach ends where real parcels do, and not where its rule does" with scenarios {
-  zone = "zone local or mainland or remote or island"
   expect_run(edited("18.00", "19.00"), "compare t.csv", printed(1, """
     Changed: S5 (row 11) charges 19.00 for size, where the old code charged 18.00
       example: 0.001 kg, 101x100x100 cm to 1000 (local)
       old total 18.00, new total 19.00
-      reach: {zone}, weight 0.001 to 70 kg, length 101 to 199 cm, size 301 to 597 cm
+      reach: {every_zone}, weight 0.001 to 70 kg, length 101 to 199 cm, size 301 to 597 cm
     Changed: S4 (row 10) charges 19.00 for size, where the old code charged 18.00
       example: 0.001 kg, 270x270x269 cm to 1000 (local)
       old total 18.00, new total 19.00
-      reach: {zone}, weight 0.001 to 70 kg, length 200 to 270 cm, size 202 to 810 cm
+      reach: {every_zone}, weight 0.001 to 70 kg, length 200 to 270 cm, size 202 to 810 cm
     {not_compared}
     Different: 12,240 of the 21,080 parcels tried.
     """))
+}
+
+test "a reach of one gram still has both numbers" with scenarios {
+  tariff = edited("up to 50", "under 50").replace("over 50", "from 50")
+  scenarios.run(main, autostart: false, files: [("t.csv", tariff)], () => {
+    expect run_command("compare t.csv").stdout.lines()[3]
+      == "  reach: {every_zone}, weight 50 to 50 kg, length 1 to 270 cm, size 3 to 810 cm"
+  })
 }
 
 test "compare shows a surcharge that's dropped from both the rules and the list" with scenarios {
@@ -330,12 +340,15 @@ test "compare shows a surcharge that's dropped from both the rules and the list"
     Changed: the table has no area surcharge, where the old code charged 3.50
       example: 0.001 kg, 100x100x99 cm to 4417 (remote)
       old total 3.50, new total 0.00
+      reach: zone remote, weight 0.001 to 70 kg, length 1 to 270 cm, size 3 to 810 cm
     Changed: the table has no area surcharge, where the old code charged 7.00
       example: 0.001 kg, 1x1x1 cm to 8000 (island)
       old total 7.00, new total 0.00
+      reach: zone island, weight 0.001 to 20.999 kg, length 1 to 270 cm, size 3 to 810 cm
     Changed: the table has no area surcharge, where the old code charged 8.04
       example: 21 kg, 1x1x1 cm to 8000 (island)
       old total 12.54, new total 4.50
+      reach: zone island, weight 21 to 70 kg, length 1 to 270 cm, size 3 to 810 cm
     {not_compared}
     Different: 8,600 of the 21,080 parcels tried.
     """))
@@ -347,9 +360,11 @@ test "compare shows a surcharge that's gone, and a parcel with no quote" with sc
     Changed: the table has no size surcharge, where the old code charged 18.00
       example: 0.001 kg, 101x100x100 cm to 1000 (local)
       old total 18.00, new total 0.00
+      reach: {every_zone}, weight 0.001 to 70 kg, length 101 to 270 cm, size 202 to 810 cm
     Changed: the table has no size surcharge, where the old code charged 6.00
       example: 0.001 kg, 121x1x1 cm to 1000 (local)
       old total 6.00, new total 0.00
+      reach: {every_zone}, weight 0.001 to 31.499 kg, length 121 to 199 cm, size 123 to 300 cm
     Stopped: no rule for the weight surcharge fits
       example: 50.001 kg, 1x1x1 cm to 1000 (local)
       old total 25.00, and now no quote

@@ -36,5 +36,13 @@ pub fn Parcel.at_least(grams: Int, length: Int, size: Int) -> Parcel? {
   Parcel { grams: max(grams, 1), a: longest, b: (other_sides + 1) / 2, c: other_sides / 2 }
 }
 
+// Returns the largest parcel whose measures are at most these, or none if no parcel is that small.
+pub fn Parcel.at_most(grams: Int, length: Int, size: Int) -> Parcel? {
+  if grams < 1 or length < 1 or size < 3 { return none }
+  longest = min(min(length, max_side_cm), size - 2)
+  other_sides = min(size, 3 * longest) - longest
+  Parcel { grams: min(grams, max_grams), a: longest, b: (other_sides + 1) / 2, c: other_sides / 2 }
+}
+
 pub type Postcode = Text
   where it.size == 4 and it.bytes.all(byte => byte.is_digit()), "has to be four digits"

@@ -4,7 +4,7 @@
 // around the thresholds of both finds any difference between them.
 import ./parcels { Grams, Parcel }
 import ./quotes { Rule, Stop, charges_for, is_reason, is_stopped }
-import ./regions { Measure, Shipment, is_inside }
+import ./regions { Measure, Region, Shipment, is_inside }
 import ./zones { Zone }
 
 // Here a threshold is the first value of a new band. These are read from legacy/depot.py, and are
@@ -112,7 +112,13 @@ fn values_around(rules: [Rule], measure: Measure) -> List<Int> {
 }
 
 // Each weight is to be tried with each shape. They're kept apart, since there may be millions.
-pub type Probes { pub readonly weights: List<Grams>, shapes: List<Parcel> }
+// The shapes are made from `lengths` and `sizes`.
+pub type Probes {
+  pub readonly weights: List<Int>,
+  lengths: List<Int>,
+  sizes: List<Int>,
+  shapes: List<Parcel>,
+}
 
 pub spec fn Probes.has(self, probe: Parcel) -> Bool {
   @weights.has(probe.grams) and @shapes.has(Parcel { ..probe, grams: 1 })
@@ -131,20 +137,20 @@ pub fn Probes.new(rules: [Rule]) -> Probes {
   weights = values_around(rules, :weight)
   lengths = values_around(rules, :length)
   sizes = values_around(rules, :size)
-  probes = Probes { weights: weights.map(grams => Grams(grams)), shapes: shapes_of(lengths, sizes) }
+  probes = Probes { weights, lengths, sizes, shapes: shapes_of(lengths, sizes) }
 
   // The probe for a parcel is the smallest one that reaches the start of each of its bands.
   prove every parcel: Parcel {
     any probe: Parcel { probes.has(probe) and stands_in(probe, parcel, rules) }
   } by {
-    spec grams = band_start(weights, parcel.grams)
-    spec length = band_start(lengths, parcel.length())
-    spec size = band_start(sizes, parcel.size())
+    spec grams = band_start(probes.weights, parcel.grams)
+    spec length = band_start(probes.lengths, parcel.length())
+    spec size = band_start(probes.sizes, parcel.size())
     spec probe = Parcel { ..least_shape(length, size), grams }
     prove probes.has(probe)
-    band_is_unbroken(:weight, rules, weights, probe.grams, parcel.grams)
-    band_is_unbroken(:length, rules, lengths, probe.length(), parcel.length())
-    band_is_unbroken(:size, rules, sizes, probe.size(), parcel.size())
+    band_is_unbroken(:weight, rules, probes.weights, probe.grams, parcel.grams)
+    band_is_unbroken(:length, rules, probes.lengths, probe.length(), parcel.length())
+    band_is_unbroken(:size, rules, probes.sizes, probe.size(), parcel.size())
   }
 
   probes
@@ -183,6 +189,24 @@ pub fn Probes.weighing(self, grams: Grams) -> List<Parcel> {
   }
 
   @shapes.map(shape => Parcel { ..shape, grams })
+}
+
+// Returns the parcels that a probe is tried for, from itself to just short of the next values. The
+// largest of them is often no probe, since a limit on length also limits size, and the other way.
+pub fn Probes.region_of(self, probe: Shipment) -> Region {
+  least = probe.parcel
+  most = Parcel.at_most(
+    band_end(:weight, @weights, least.grams),
+    band_end(:length, @lengths, least.length()),
+    band_end(:size, @sizes, least.size()),
+  ) else panic("the probe itself is that small")
+  Region.between(probe.zone, least, most)
+}
+
+// Returns the last number before the next of the sorted values.
+fn band_end(measure: Measure, values: [Int], value: Int) -> Int {
+  next = values.get(values.partition_point(other => other <= value)) else measure.limits.until
+  next - 1
 }
 
 // The greatest of the values that isn't above this one, or else 0.

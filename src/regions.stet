@@ -27,6 +27,15 @@ pub fn Span.overlap(self, other: Span) -> Span {
   Span { from: max(@from, other.from), until: min(@until, other.until) }
 }
 
+pub fn Region.between(zone: Zone, least: Parcel, most: Parcel) -> Region {
+  Region {
+    zones: [zone],
+    weight: Span { from: least.grams, until: most.grams + 1 },
+    length: Span { from: least.length(), until: most.length() + 1 },
+    size: Span { from: least.size(), until: most.size() + 1 },
+  }
+}
+
 pub fn Region.span(self, measure: Measure) -> Span {
   match measure {
     :weight => @weight

@@ -3,7 +3,7 @@ import printf
 import unicode
 import ./audit { Flaw }
 import ./comparison { Cause, Comparison, Example }
-import ./conditions { describe, number_text }
+import ./conditions { describe, describe_in_full, number_text }
 import ./parcels { Parcel, Postcode }
 import ./quotes { Quote, Rule, Stop }
 import ./regions { Shipment }
@@ -72,6 +72,9 @@ pub fn differences(compared: Comparison) -> Text {
     report += line(cause_text(cause))
     report += line("  example: {addressed(example.postcode, example.shipment)}")
     report += line("  {totals_text(example)}")
+    if compared.reaches.get(cause) is some(reach) {
+      report += line("  reach: {describe_in_full(reach)}")
+    }
   }
 
   for codes in compared.unpriced {
