@@ -765,3 +765,41 @@ test "a manifest is named as it was typed, and a copy of it bills nothing more" 
     all,,,,0.00,0.00,7.00,7.00,1 billed; 0 held
     """))
 }
+
+fn stray_mark(file: Str, row: Int) -> CommandResult {
+  refused(
+    2,
+    "{file}: row {row}: a cell has a line break and four or more commas, so it may hide other rows. "
+      + "Look for a stray quotation mark",
+  )
+}
+
+test "ditto marks in a manifest can't hide a scan" with scenarios {
+  manifest = """
+    parcel,customer,to,kg,cm,note
+    P2,Acme,8100,1,1x1x1,"
+    P3,Acme,8100,60,1x1x1,"
+    """
+  expect_bill(supplied(), manifest, stray_mark("m.csv", 2))
+}
+
+test "ditto marks in a table can't hide a rule from any command" with scenarios {
+  tariff = edited("Ferry for a heavy parcel", "\"\nA7,area,island,over 50,any,any,15.00,\"")
+  for command in commands { expect_run(tariff, command, stray_mark("t.csv", 17)) }
+}
+
+test "a cell may have a line break, or four commas" with scenarios {
+  manifest = """
+    parcel,customer,to,kg,cm,note
+    P2,Acme,8100,1,1x1x1,"Ring, wait, ring,
+    then the back door"
+    P3,Acme,8100,60,1x1x1,"a, b, c, d, e"
+    """
+  expect_bill(supplied(), manifest, printed(0, """
+    line,customer,parcel,rows,weight,size,area,total,why
+    billed,Acme,P2,2,0.00,0.00,7.00,7.00,W1; S1; A5
+    billed,Acme,P3,3,25.00,0.00,8.04,33.04,W5; S1; A6
+    customer,Acme,,,25.00,0.00,15.04,40.04,2 billed; 0 held
+    all,,,,25.00,0.00,15.04,40.04,2 billed; 0 held
+    """))
+}
