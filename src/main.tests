@@ -803,3 +803,29 @@ test "a cell may have a line break, or four commas" with scenarios {
     all,,,,25.00,0.00,15.04,40.04,2 billed; 0 held
     """))
 }
+
+// Each mark has a row and a column, which wrap around to fit the file.
+test "no two lone quotation marks make one row out of several, in any file" (
+  first: (u8, u8),
+  second: (u8, u8),
+) with scenarios {
+  manifest = manifest_of(["P1,Acme,8100,1,1x1x1", "P2,Bolt,3000,60,1x1x1", "P3,Cole,7000,3,1x1x1"])
+  files: List<(Str, Str)> = [("t.csv", supplied()), ("last.csv", supplied()), ("m.csv", manifest)]
+  (name, text) = files[each(0..3)]
+  var rows = text.lines().map(line => line.split(',').list())
+  width = rows[0].size
+  top = Int(first.0) % (rows.size - 1)
+  bottom = top + 1 + Int(second.0) % (rows.size - 1 - top)
+  (opening, closing) = (Int(first.1) % width, Int(second.1) % width)
+  rows[top][opening] = "\""
+  rows[bottom][closing] = "\""
+  commas_between = (bottom - top) * (width - 1) + closing - opening
+  marked = rows.map(cells => cells.join(",")).join(each("\n", "\r\n"))
+
+  scenarios.run(main, autostart: false, files: files.map(x => (x.0, x.1.bytes)), () => {
+    scenarios.write_file(name, marked)
+    answer = run_command("bill t.csv m.csv --against last.csv")
+    expect answer.exit_code == 2 and answer.stdout == "" and answer.stderr.contains(" {name}: ")
+    if commas_between >= 4 { expect answer == stray_mark(name, top + 1) }
+  })
+}
