@@ -20,15 +20,16 @@
 7. I'm never charged a surcharge that the table doesn't list, and every quote has exactly one line
    for each that it does.
 8. Once it has the right list, a table gives every answer that it gave before lists were needed,
-   apart from row numbers that the list has moved, the names `surcharges` and `total`, and
-   `compare`'s reaches.
+   apart from row numbers that the list has moved, the names `surcharges` and `total`, the refusal
+   of a cell that may hide rows, and `compare`'s reaches.
 9. Every scan is on exactly one billed or held line, and no parcel is billed twice, however many of
    the bill's manifests it's in.
 10. A billed parcel pays exactly what its quote says, and a held one pays nothing.
 11. Each customer's amounts, and those of `all`, are the sums of their billed lines from all the
     manifests, to the cent.
 12. `--against` never changes what's billed or held.
-13. With one manifest, the bill is exactly as it was before `bill` took several.
+13. With one manifest, the bill is exactly as it was before `bill` took several, apart from the
+    refusal of a cell that may hide rows.
 14. Every parcel whose total changes is within the reach of each of its causes, and some such parcel
     meets each bound shown.
 
@@ -53,6 +54,8 @@
 - A table is refused whole, at its first mistake. That includes a blank condition, an extra column,
   no rules, a limit beyond what the depot takes, and a rule that no parcel could meet. A mistake
   within a row comes first, then a rule that isn't listed, and then a listed name with no rule.
+- A cell with a line break and four or more commas is reported before its file's other mistakes,
+  unless the CSV is broken before its row ends. A line break in a cell is an LF or a CR.
 - A price is from 0.00 to a billion, in whole cents. No number is ever rounded.
 - A gap or a conflict only stops the quotes of the parcels in it.
 - Where rules with the same price overlap, the quote cites the first.

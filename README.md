@@ -91,6 +91,10 @@ The exit code is 1 if a quote stops, something is found or a parcel is held, 2 f
 table or manifest, and 3 if the old code raises an error or output is lost. It's 101 if the Python
 dies, or answers with the wrong type of value, such as a number for a zone.
 
+**Don't use `"` as a ditto mark.** In CSV, all that's between two of them is one cell, even whole
+rows. So a table or manifest is refused, with the row named, if any cell has both a line break and
+four or more commas. Other cells may have line breaks.
+
 ## The table
 It's a CSV file in UTF-8, with commas between cells and points in numbers. One row lists the
 surcharges, and each of the others is a rule. Every parcel needs a rule for every surcharge, even if
