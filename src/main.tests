@@ -829,3 +829,31 @@ test "no two lone quotation marks make one row out of several, in any file" (
     if commas_between >= 4 { expect answer == stray_mark(name, top + 1) }
   })
 }
+
+test "nobody is billed for a customer whose name only resembles theirs" with scenarios {
+  manifest = manifest_of([
+    "P1,Ilık,8100,1,1x1x1",
+    "P2,İlik,8100,60,1x1x1",
+    "P3,Weiß,8100,1,1x1x1",
+    "P4,Weiss,8100,60,1x1x1",
+    "P5,WEISS,7000,3,1x1x1",
+    "P6,WEIẞ,3000,21,1x1x1",
+    "P7,Weiß,3000,1,1x1x1",
+    "P7,Weiss,3000,1,1x1x1",
+  ])
+  expect_bill(supplied(), manifest, printed(1, """
+    line,customer,parcel,rows,weight,size,area,total,why
+    billed,Ilık,P1,2,0.00,0.00,7.00,7.00,W1; S1; A5
+    billed,İlik,P2,3,25.00,0.00,8.04,33.04,W5; S1; A6
+    billed,Weiß,P3,4,0.00,0.00,7.00,7.00,W1; S1; A5
+    billed,Weiss,P4,5,25.00,0.00,8.04,33.04,W5; S1; A6
+    billed,Weiss,P5,6,0.00,0.00,3.50,3.50,W1; S1; A3
+    billed,Weiß,P6,7,4.50,0.00,0.00,4.50,W3; S1; A1
+    held,Weiß,P7,8 9,,,,,its rows disagree
+    customer,Ilık,,,0.00,0.00,7.00,7.00,1 billed; 0 held
+    customer,İlik,,,25.00,0.00,8.04,33.04,1 billed; 0 held
+    customer,Weiß,,,4.50,0.00,7.00,11.50,2 billed; 1 held
+    customer,Weiss,,,25.00,0.00,11.54,36.54,2 billed; 0 held
+    all,,,,54.50,0.00,33.58,88.08,6 billed; 1 held
+    """))
+}
