@@ -82,3 +82,47 @@ test "a manifest that isn't well-formed CSV is refused" {
   expect parse("{header}P1,Acme,3000,1,1x1x1\n{row}\n") fails InvalidManifest(e)
     and e.problem.contains("line 3")
 }
+
+// Each way to type a letter, what it is in a customer's name, and what it is in a parcel number.
+const letters: List<(Str, Str, Str)> = [
+  ("", "", ""),
+  ("s", "s", "s"),
+  ("S", "s", "s"),
+  ("ß", "ß", "ss"),
+  ("ẞ", "ß", "ss"),
+  ("i", "i", "i"),
+  ("I", "i", "i"),
+  ("ı", "ı", "i"),
+  ("İ", "İ", "i"),
+  ("I\u{307}", "İ", "i"),
+  ("i\u{200b}\u{307}", "İ", "i"),
+  ("e", "e", "e"),
+  ("é", "é", "é"),
+  ("E\u{301}", "é", "é"),
+  ("Σ", "σ", "σ"),
+  ("ς", "σ", "σ"),
+  ("F", "f", "f"),
+  ("\u{fb01}", "fi", "fi"),
+]
+
+test "two names of up to three letters are one exactly when their letters are the same" {
+  var text: Text = header, expected = List<(Text, Text)>()
+  var customers = Map<Text, Text>(), numbers = Map<Text, Text>()
+  for a in letters[1..] {
+    for b in letters {
+      for c in letters {
+        typed = "{a.0}{b.0}{c.0}"
+        text += "{typed},{typed},,,\n"
+        expected.push(
+          (
+            customers.get_or_insert("{a.1}{b.1}{c.1}", typed),
+            numbers.get_or_insert("{a.2}{b.2}{c.2}", typed),
+          )
+        )
+      }
+    }
+  }
+
+  scans = parse(text)
+  for at, spellings in expected { expect (scans[at].customer, scans[at].parcel) == spellings }
+}
