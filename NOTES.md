@@ -29,7 +29,7 @@
     manifests, to the cent.
 12. `--against` never changes what's billed or held.
 13. With one manifest, the bill is exactly as it was before `bill` took several, apart from the
-    refusal of a cell that may hide rows.
+    refusal of a cell that may hide rows, and ß, ı and İ in customers' names.
 14. Every parcel whose total changes is within the reach of each of its causes, and some such parcel
     meets each bound shown.
 
@@ -69,7 +69,8 @@
   It's held for its parcel number.
 - In a manifest, control characters count as invisible, and any kind of space as a space. A parcel,
   a customer or a row with nothing else in it is blank. How an accent was typed doesn't count, and
-  capitals pair up as in a surcharge's name.
+  a parcel number's capitals pair up as in a surcharge's name. So do a customer's, apart from ß, ı
+  and İ. There an i or I with a dot added as an accent is İ.
 - A customer is spelled as on the first row of any manifest that names them, even one that's a
   parcel's second scan. Their line of sums is placed by their first billed or held line.
 - A manifest whose name is typed twice changes no amount or count. Its rows are just listed twice.

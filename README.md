@@ -154,9 +154,12 @@ three are read as `quote` reads its options. Other columns, blank rows and space
 ignored.
 
 Capitals, extra spaces and invisible characters don't make a different parcel or customer, and each
-is shown as the manifest first writes it. Each parcel has one line, in the order of its first row,
-with that row's customer. It's billed once, with its quote's charges and their rules, unless it's
-held for the first of these reasons that applies:
+is shown as the manifest first writes it. In a customer's name, though, ß (or ẞ) differs from ss, and
+ı and İ differ from each other and from i and I. So `Weiß` and `WEISS` are two customers.
+
+Each parcel has one line, in the order of its first row, with that row's customer. It's billed once,
+with its quote's charges and their rules, unless it's held for the first of these reasons that
+applies:
 
 | Reason | When |
 |-|-|

@@ -23,7 +23,9 @@ pub data Scan { row: Row, parcel: Text, customer: Text, reading: Reading }
 // Reads one bill's manifests in turn, and carries the spellings from each to the next.
 pub type Reader { parcels: Spellings, customers: Spellings }
 
-pub fn Reader.new() -> Reader { Reader { parcels: Spellings(), customers: Spellings() } }
+pub fn Reader.new() -> Reader {
+  Reader { parcels: Spellings(names.key), customers: Spellings(names.customer_key) }
+}
 
 pub fn Reader.parse(edit self, text: Str, manifest: Text? = none) -> List<Scan> {
   @read_scans(text, manifest) catch csv.ParseError(e) { fail InvalidManifest { problem: "{e}" } }

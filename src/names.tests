@@ -24,8 +24,24 @@ test "a name is blank exactly when its key is empty" {
   }
 }
 
+test "a customer's key only differs from a parcel's for ß, ẞ, ı and İ" {
+  set_time_limit(120s)
+  var different = ""
+  for code in 0..0x2_0000 {
+    c = Char.of(u32(code)) else continue
+    if customer_key(" A{c}  b") != key(" A{c}  b") { different.push_char(c) }
+  }
+
+  expect different == "ßİıẞ"
+}
+
+test "a space beside ß counts as any other does" {
+  expect customer_key("Weiß  und\u{a0}Groß ") == customer_key("WEIẞ UND GROẞ")
+  expect customer_key("Weiß er") != customer_key("Weißer")
+}
+
 test "a name keeps its first spelling, and a blank one has none" {
-  var spellings = Spellings()
+  var spellings = Spellings(key)
   typed = ["ACME  Ltd", "\u{200b}", "Bolt", "acme ltd", "", "bolt"]
   expect typed.map(name => spellings.first(name))
     == ["ACME  Ltd", "", "Bolt", "ACME  Ltd", "", "Bolt"]

@@ -83,6 +83,11 @@ def key(name):
     return " ".join(name.replace("\u200b", "").casefold().split())
 
 
+def customer_key(name):
+    # Unlike casefold, lower keeps ß apart from ss.
+    return " ".join(name.replace("\u200b", "").lower().split())
+
+
 def read_scan(name, row, cells):
     parcel, customer, to, kg, cm = cells
     for column, is_good in [
@@ -94,7 +99,7 @@ def read_scan(name, row, cells):
     ]:
         if not is_good:
             raise Held((f"{name} " if name else "") + f"row {row}: bad {column}")
-    return key(customer), to, Decimal(kg), tuple(sorted(map(int, cm.split("x"))))
+    return customer_key(customer), to, Decimal(kg), tuple(sorted(map(int, cm.split("x"))))
 
 
 def other_total(against, to, kg, sides):
@@ -115,14 +120,14 @@ def bill(manifests, against):
             if any(map(key, cells)):
                 scan = (name if len(manifests) > 1 else None, row, cells)
                 parcels.setdefault(key(cells[0]) or (name, row), []).append(scan)
-                spellings.setdefault(key(cells[1]), cells[1])
+                spellings.setdefault(customer_key(cells[1]), cells[1])
 
     headings = [*NEW.names, "total", *(["was", "change"] if against else [])]
     lines = []
     for scans in parcels.values():
         parcel, customer = scans[0][2][:2]
         numbers = " ".join(f"{name}:{row}" if name else str(row) for name, row, _ in scans)
-        labels = [spellings[key(customer)], parcel if key(parcel) else "", numbers]
+        labels = [spellings[customer_key(customer)], parcel if key(parcel) else "", numbers]
         try:
             readings = {read_scan(*scan) for scan in scans}
             if len(readings) > 1:
@@ -173,9 +178,10 @@ def random_rows(rng, count):
         return rng.choice([name, name, name.upper(), spaced, name + "\u200b"])
 
     def fresh():
+        similar = f"{rng.choice(['Größe', 'GRÖẞE', 'Ilık', 'İlik'])} {rng.randrange(count // 4 + 1)}"
         return [
             f"p {rng.randrange(4 * count)}",
-            rng.choice(["Acme", 'Bolt, "Nut"\nand Co', f"Größe {rng.randrange(count // 4 + 1)}"]),
+            rng.choice(["Acme", 'Bolt, "Nut"\nand Co', similar]),
             rng.choice(["1500", "4417", "7000", "8100", f"{rng.randrange(10_000):04}"]),
             rng.choice(["0.001", "2", "2.5", "20.999", "21", "25", "31.5", "50.5", "51.5", "70"]),
             "x".join(rng.choices(["1", "60", "121", "200", "270"], [4, 4, 1, 1, 1], k=3)),
