@@ -857,3 +857,22 @@ test "nobody is billed for a customer whose name only resembles theirs" with sce
     all,,,,54.50,0.00,33.58,88.08,6 billed; 1 held
     """))
 }
+
+test "a row with the wrong number of cells only holds its own parcel" with scenarios {
+  mon = manifest_of([
+    "P1,Acme,8100,2.5,210x20x20", "P2,Acme,81", "P3,Bolt,8100,2,5,10x10x10", "End of day",
+  ])
+  tue = manifest_of(["P2,Acme,8100,1,10x10x10", ",,", "P4,Bolt,3000,21,30x30x30", ",Bolt"])
+  expect_week("mon.csv tue.csv", [("mon.csv", mon), ("tue.csv", tue)], printed(1, """
+    line,customer,parcel,rows,weight,size,area,total,why
+    billed,Acme,P1,mon.csv:2,0.00,18.00,7.00,25.00,W1; S4; A5
+    held,Acme,P2,mon.csv:3 tue.csv:2,,,,,mon.csv row 3: wrong number of cells
+    held,Bolt,P3,mon.csv:4,,,,,mon.csv row 4: wrong number of cells
+    held,,End of day,mon.csv:5,,,,,mon.csv row 5: wrong number of cells
+    billed,Bolt,P4,tue.csv:4,4.50,0.00,0.00,4.50,W3; S1; A1
+    held,Bolt,,tue.csv:5,,,,,tue.csv row 5: wrong number of cells
+    customer,Acme,,,0.00,18.00,7.00,25.00,1 billed; 1 held
+    customer,Bolt,,,4.50,0.00,0.00,4.50,1 billed; 2 held
+    all,,,,4.50,18.00,7.00,29.50,2 billed; 4 held
+    """))
+}
