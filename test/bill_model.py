@@ -88,7 +88,11 @@ def customer_key(name):
     return " ".join(name.replace("\u200b", "").lower().split())
 
 
-def read_scan(name, row, cells):
+def read_scan(name, row, cells, count):
+    place = (f"{name} " if name else "") + f"row {row}"
+    if count != 5:
+        raise Held(f"{place}: wrong number of cells")
+
     parcel, customer, to, kg, cm = cells
     for column, is_good in [
         ("parcel", key(parcel)),
@@ -98,7 +102,7 @@ def read_scan(name, row, cells):
         ("cm", re.fullmatch(r"\d+x\d+x\d+", cm) and all(0 < int(n) <= 270 for n in cm.split("x"))),
     ]:
         if not is_good:
-            raise Held((f"{name} " if name else "") + f"row {row}: bad {column}")
+            raise Held(f"{place}: bad {column}")
     return customer_key(customer), to, Decimal(kg), tuple(sorted(map(int, cm.split("x"))))
 
 
@@ -112,13 +116,15 @@ def other_total(against, to, kg, sides):
 
 
 def bill(manifests, against):
-    """Returns the exit code and the output, given the rows below each named manifest's header."""
+    """Returns the exit code and the output, given each named manifest's header and rows."""
     parcels, spellings = {}, {"": ""}
-    for name, rows in manifests.items():
+    for name, (header, *rows) in manifests.items():
+        columns = list(map(key, header))
         for row, typed in enumerate(rows, 2):
-            cells = [cell.strip() for cell in typed]
-            if any(map(key, cells)):
-                scan = (name if len(manifests) > 1 else None, row, cells)
+            found = dict(zip(columns, typed))
+            cells = [found.get(c, "").strip() for c in ["parcel", "customer", "to", "kg", "cm"]]
+            if any(map(key, typed)):
+                scan = (name if len(manifests) > 1 else None, row, cells, len(typed))
                 parcels.setdefault(key(cells[0]) or (name, row), []).append(scan)
                 spellings.setdefault(customer_key(cells[1]), cells[1])
 
@@ -126,7 +132,7 @@ def bill(manifests, against):
     lines = []
     for scans in parcels.values():
         parcel, customer = scans[0][2][:2]
-        numbers = " ".join(f"{name}:{row}" if name else str(row) for name, row, _ in scans)
+        numbers = " ".join(f"{name}:{row}" if name else str(row) for name, row, *_ in scans)
         labels = [spellings[customer_key(customer)], parcel if key(parcel) else "", numbers]
         try:
             readings = {read_scan(*scan) for scan in scans}
@@ -199,6 +205,16 @@ def random_rows(rng, count):
         yield [typed(cells[0]), typed(cells[1]), *cells[2:]] if rng.random() < 0.97 else [""] * 5
 
 
+def damaged(rng, cells):
+    """Cuts a row off anywhere, or gives it a comma too many or too few, or makes it a footer."""
+    # With a line break, such a row would have its manifest refused. manifests.tests has that.
+    cells = [cell.replace("\n", " ") for cell in cells]
+    at = rng.randrange(5)
+    cut = rng.randint(0, len(cells[at]))
+    before, start, end, after = cells[:at], cells[at][:cut], cells[at][cut:], cells[at + 1 :]
+    return rng.choice([[*before, start], [*before, start, end, *after], before + after, ["End"]])
+
+
 def check(seed, count, options, days=1):
     rng = random.Random(seed)
     rows = list(random_rows(rng, count))
@@ -207,8 +223,9 @@ def check(seed, count, options, days=1):
     header = ["Parcel", "customer", "TO", "kg", " cm"]
     for name, own in manifests.items():
         order = rng.sample(range(5), 5)
-        text = as_csv([row[at] for at in order] for row in [header, *own])
-        Path(name).write_text(text, encoding="utf-8")
+        top, *below = ([row[at] for at in order] for row in [header, *own])
+        manifests[name] = [top, *(damaged(rng, r) if rng.random() < 0.05 else r for r in below)]
+        Path(name).write_text(as_csv(manifests[name]), encoding="utf-8")
     for against in options:
         command = [os.environ["PROGRAM"], "bill", "new.csv", *manifests]
         command += ["--against", against] if against else []
