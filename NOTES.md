@@ -29,7 +29,8 @@
     manifests, to the cent.
 12. `--against` never changes what's billed or held.
 13. With one manifest, the bill is exactly as it was before `bill` took several, apart from the
-    refusal of a cell that may hide rows, and ß, ı and İ in customers' names.
+    refusal of a cell that may hide rows, ß, ı and İ in customers' names, and rows with the wrong
+    number of cells.
 14. Every parcel whose total changes is within the reach of each of its causes, and some such parcel
     meets each bound shown.
 
@@ -63,8 +64,10 @@
 - `compare` goes by totals, so renaming a surcharge, or two edits that cancel out, is no difference.
   A parcel that can no longer be quoted is one. Where another edit does change a parcel's total, a
   renamed surcharge is listed too, as one that's gone and one that's new.
-- A manifest's row with more or fewer cells than its header isn't well-formed CSV, unless it's blank.
-  Blank rows may come before the header, and other columns may share a name.
+- A manifest's row has the wrong number of cells even if the extra one is empty, or the missing one
+  is in a column that's ignored. A scan that's cut off inside quotation marks isn't well-formed CSV,
+  so its manifest is refused.
+- Blank rows may come before a manifest's header, and other columns may share a name.
 - A manifest's row that only has something in another column, such as a time or a footer, is a scan.
   It's held for its parcel number.
 - In a manifest, control characters count as invisible, and any kind of space as a space. A parcel,

@@ -163,9 +163,13 @@ applies:
 
 | Reason | When |
 |-|-|
-| `row 3: bad kg` | A cell is blank, unreadable or beyond what the depot takes. The earliest row is named, and its first bad column in the order above. Each row with no parcel number is held by itself. |
+| `row 3: wrong number of cells`, or `row 3: bad kg` | A row has more or fewer cells than its header, or a cell is blank, unreadable or beyond what the depot takes. The earliest such row is named, for its number of cells, or else for its first bad column in the order above. Each row with no parcel number is held by itself. |
 | `its rows disagree` | They differ in customer, postal code, weight or sides. Sides may come in any order. |
 | The words of `quote` | The zone is unknown, or the parcel is in a gap or a conflict. |
+
+A row with the wrong number of cells, such as a cut-off scan or a footer, has its parcel and customer
+in their usual places, or blank if they're missing. If it also has a line break in a cell, the
+manifest is refused. A table is refused for any row with the wrong number of cells.
 
 Each customer on those lines, unless blank, then has a line of sums, and `all` comes last.
 

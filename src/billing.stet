@@ -1,5 +1,5 @@
 // Turns scans into one line for each parcel, which is billed or held.
-import ./manifests { Column, Row, Scan }
+import ./manifests { Fault, Row, Scan }
 import ./money { Money, Price }
 import ./parcels { Postcode }
 import ./quotes { Quote, Stop, cents_for, charges_for, is_stopped }
@@ -28,7 +28,7 @@ pub fn Billed.change(self) -> Money? {
 }
 
 pub type Hold =
-  | bad_cell(row: Row, column: Column)
+  | bad_row(row: Row, fault: Fault)
   | disagreement
   | unknown_zone(why: UnknownZone, postcode: Postcode)
   | stopped(Stop)
@@ -109,15 +109,15 @@ spec fn is_unpriced(hold: Hold, tariff: Tariff, request: Request) -> Bool {
   match hold {
     :unknown_zone(why, postcode) => postcode == request.postcode and was_unknown(postcode, why)
     :stopped(stop) => stops_request(stop, tariff.rules, request)
-    :bad_cell(_, _) | :disagreement => false
+    :bad_row(_, _) | :disagreement => false
   }
 }
 
 // The reason is true of the scans, and no earlier one is.
 spec fn is_first_fault(hold: Hold, scans: [Scan]) -> Bool {
   match hold {
-    :bad_cell(row, column) => any at in 0..scans.size {
-      scans[at].row == row and scans[at].reading == :bad(column) and are_readable(scans[..at])
+    :bad_row(row, fault) => any at in 0..scans.size {
+      scans[at].row == row and scans[at].reading == :bad(fault) and are_readable(scans[..at])
     }
     :disagreement =>
       are_readable(scans) and scans[0].reading is :good(request) and not agree_on(scans, request)
@@ -255,7 +255,7 @@ fn agreed_request(scans: [Scan]) -> Request {
   claim if succeeds { agree_on(scans, result) }
   claim if fails Hold(hold) { is_first_fault(hold, scans) }
 
-  // A bad cell in any row comes before a disagreement.
+  // A fault in any row comes before a disagreement.
   requests = scans.map(scan => request_of(scan))
   for at, request in requests {
     if scans[at].customer != scans[0].customer or not are_alike(request, requests[0]) {
@@ -269,7 +269,7 @@ fn agreed_request(scans: [Scan]) -> Request {
 fn request_of(scan: Scan) -> Request {
   match scan.reading {
     :good(request) => request
-    :bad(column) => fail Hold.bad_cell(scan.row, column)
+    :bad(fault) => fail Hold.bad_row(scan.row, fault)
   }
 }
 

@@ -35,7 +35,7 @@ test "rows that differ are held, even if they'd cost the same" {
 test "the earliest bad row comes before a disagreement, and that before an unknown zone" {
   nowhere = "P1,Acme,0500,1,1x1x1"
   expect outcome_of([nowhere, ferry, "P1,Acme,8100,1,", "P1,,8100,1,1x1x1"])
-    == :held(:bad_cell(Row { number: 4 }, :cm))
+    == :held(:bad_row(Row { number: 4 }, :cell(:cm)))
   expect outcome_of([nowhere, ferry]) == :held(:disagreement)
   expect Legacy.zone_for never called
   expect outcome_of([nowhere]) == :held(:unknown_zone(UnknownZone { answer: none }, "0500"))

@@ -80,7 +80,8 @@ fn row_in_words(row: Row) -> Text {
 
 fn hold_reason(hold: Hold) -> Text {
   match hold {
-    :bad_cell(row, column) => "{row_in_words(row)}: bad {column.name}"
+    :bad_row(row, :cell_count) => "{row_in_words(row)}: wrong number of cells"
+    :bad_row(row, :cell(column)) => "{row_in_words(row)}: bad {column.name}"
     :disagreement => "its rows disagree"
     :unknown_zone(why, postcode) => reports.zone_reason(why, postcode)
     :stopped(stop) => reports.stop_reason(stop)

@@ -1,17 +1,20 @@
-// Reads a day's scans from CSV. A bad cell only spoils its own scan.
+// Reads a day's scans from CSV. A bad row only spoils its own scan.
 import csv
 import unicode
 import ./conditions { Kilograms }
 import ./names { Spellings }
 import ./parcels { Postcode }
 import ./requests { Request, Sides, Weight }
+import ./stray_marks { has_line_break }
 
 pub type Column = parcel | customer | to | kg | cm
 
 pub data InvalidManifest { problem: Text }
 
-// What a row asks to have priced, or else its first bad cell.
-pub type Reading = good(Request) | bad(Column)
+pub type Fault = cell_count | cell(Column)
+
+// What a row asks to have priced, or else its first fault.
+pub type Reading = good(Request) | bad(Fault)
 
 // `number` is what a spreadsheet shows beside the row. A bill's only manifest goes unnamed.
 pub data Row { manifest: Text? = none, number: Int }
@@ -43,17 +46,23 @@ fn Reader.read_scans(edit self, text: Str, manifest: Text?) -> List<Scan> {
   places = places_in(header)
   var scans = List<Scan>()
   while next_filled(edit reader) {
-    if reader.row.size != header.size {
+    // With a line break too, the row may be two scans that stray quotation marks have joined.
+    is_miscounted = reader.row.size != header.size
+    if is_miscounted and reader.row.any(cell => has_line_break(cell)) {
       fail csv.ParseError { line: reader.line, kind: :wrong_cell_count }
     }
 
-    [parcel, customer, to, kg, cm] =
-      places.map(at => unicode.trim(reader.row[at])) else panic("each column has a place")
+    [parcel, customer, to, kg, cm] = places.map(at => unicode.trim(reader.row.get(at) else ""))
+      else panic("each column has a place")
     scans.push(Scan {
       row: Row { manifest, number: reader.row_number },
       parcel: @parcels.first(parcel),
       customer: @customers.first(customer),
-      reading: read_cells(parcel, customer, to, kg, cm),
+      reading: if is_miscounted {
+        :bad(:cell_count)
+      } else {
+        read_cells(parcel, customer, to, kg, cm)
+      },
     })
   }
 
@@ -89,11 +98,11 @@ fn places_in(header: [Text]) -> List<Int> {
 }
 
 fn read_cells(parcel: Str, customer: Str, to: Str, kg: Str, cm: Str) -> Reading {
-  if names.is_blank(parcel) { return :bad(:parcel) }
-  if names.is_blank(customer) { return :bad(:customer) }
-  postcode = Postcode.of(to) else return :bad(:to)
-  weight = read_weight(kg) else return :bad(:kg)
-  sides = Sides.read(cm) else return :bad(:cm)
+  if names.is_blank(parcel) { return :bad(:cell(:parcel)) }
+  if names.is_blank(customer) { return :bad(:cell(:customer)) }
+  postcode = Postcode.of(to) else return :bad(:cell(:to))
+  weight = read_weight(kg) else return :bad(:cell(:kg))
+  sides = Sides.read(cm) else return :bad(:cell(:cm))
   :good(Request { postcode, weight, sides })
 }
 

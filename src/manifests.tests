@@ -28,7 +28,7 @@ test "rows are numbered as in a spreadsheet, and blank ones of any length are sk
 
 test "a row with only another column filled in is a scan" {
   expect parse("time,{header}08:01,,,,,")
-    == [Scan { row: Row { number: 2 }, parcel: "", customer: "", reading: :bad(:parcel) }]
+    == [Scan { row: Row { number: 2 }, parcel: "", customer: "", reading: :bad(:cell(:parcel)) }]
 }
 
 test "parcels and customers each keep their own first spelling" {
@@ -48,11 +48,11 @@ test "each manifest has its own header and row numbers, but a name keeps its fir
 }
 
 test "a row's first bad cell is the one that's named" {
-  expect reading_of("\u{200b},,x,x,x") == :bad(:parcel)
-  expect reading_of("P1, ,x,x,x") == :bad(:customer)
-  expect reading_of("P1,Acme,x,x,x") == :bad(:to)
-  expect reading_of("P1,Acme,3000,x,x") == :bad(:kg)
-  expect reading_of("P1,Acme,3000,1,x") == :bad(:cm)
+  expect reading_of("\u{200b},,x,x,x") == :bad(:cell(:parcel))
+  expect reading_of("P1, ,x,x,x") == :bad(:cell(:customer))
+  expect reading_of("P1,Acme,x,x,x") == :bad(:cell(:to))
+  expect reading_of("P1,Acme,3000,x,x") == :bad(:cell(:kg))
+  expect reading_of("P1,Acme,3000,1,x") == :bad(:cell(:cm))
 }
 
 test "a row is read as a quote's options are" {
@@ -77,8 +77,30 @@ test "every column that's missing or repeated is named" {
   expect parse("") fails InvalidManifest(e) and e.problem.count("lacks") == 5
 }
 
+test "the wrong number of cells is a fault, and comes before a bad cell" {
+  row = each("P2,Acme,3000,1", "P2,Acme,3000,1,5,1x1x1", "P2,Acme,3000,1,1x1x1,", ",,,,,x")
+  expect reading_of(row) == :bad(:cell_count)
+}
+
+test "such a row's parcel and customer are in their usual places, or else blank" {
+  scans = parse("to,customer,parcel,kg,cm,note\n30\n3000,Acme\n3000, ACME ,P1,1,1x1x1")
+  expect scans.map(scan => "{scan.parcel}/{scan.customer}") == ["/", "/Acme", "P1/Acme"]
+  expect scans.all(scan => scan.reading == :bad(:cell_count))
+}
+
+test "such a row is refused if it has a line break, unless it's blank" {
+  row = each("P2,\"Two\nlines\",3000", "P2,Acme,3000,1,\"\r\n\",Bolt,3000,1,1x1x1")
+  expect_refused(header + row, "a row has a different number of cells than the header, on line 2")
+  expect parse("{header}\"\n\",").is_empty()
+}
+
+test "a last cell that's cut short but readable is trusted" {
+  expect parse("parcel,customer,to,cm,kg\nP1,Acme,3000,1x1x1,51.")[0].reading is :good(request)
+    and request.weight == 51
+}
+
 test "a manifest that isn't well-formed CSV is refused" {
-  row = each("P2,Acme,3000,1", "P2,Acme,3000,1,5,1x1x1", "P2,\"Acme,3000,1,1x1x1", "P\"2,,,,")
+  row = each("P2,\"Acme,3000,1,1x1x1", "P\"2,,,,")
   expect parse("{header}P1,Acme,3000,1,1x1x1\n{row}\n") fails InvalidManifest(e)
     and e.problem.contains("line 3")
 }

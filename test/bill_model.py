@@ -98,7 +98,7 @@ def read_scan(name, row, cells, count):
         ("parcel", key(parcel)),
         ("customer", key(customer)),
         ("to", re.fullmatch(r"\d{4}", to)),
-        ("kg", re.fullmatch(r"\d+(\.\d{1,3}0*)?", kg) and 0 < Decimal(kg) <= 70),
+        ("kg", re.fullmatch(r"\d+(\.\d{0,3}0*)?", kg) and 0 < Decimal(kg) <= 70),
         ("cm", re.fullmatch(r"\d+x\d+x\d+", cm) and all(0 < int(n) <= 270 for n in cm.split("x"))),
     ]:
         if not is_good:
