@@ -335,6 +335,18 @@ test "a reach of one gram still has both numbers" with scenarios {
   })
 }
 
+test "compare doesn't blame a rename for another edit" with scenarios {
+  tariff = edited("12.00", "12.50").replace("area,", "distance,")
+  expect_run(tariff, "compare t.csv", printed(1, """
+    Changed: W4 (row 5) charges 12.50 for weight, where the old code charged 12.00
+      example: 31.5 kg, 1x1x1 cm to 1000 (local)
+      old total 12.00, new total 12.50
+      reach: {every_zone}, weight 31.5 to 50 kg, length 1 to 270 cm, size 3 to 810 cm
+    {not_compared}
+    Different: 4,216 of the 21,080 parcels tried.
+    """))
+}
+
 test "compare shows a surcharge that's dropped from both the rules and the list" with scenarios {
   expect_run(without_rules_for("area").replace("; area", ""), "compare t.csv", printed(1, """
     Changed: the table has no area surcharge, where the old code charged 3.50
