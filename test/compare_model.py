@@ -21,6 +21,7 @@ ANY = (range(1, 70_001), range(1, 271), range(3, 811))
 OLD_LIMITS = ([2001, 21_000, 31_500, 50_001], [61, 121, 200], [301])
 
 Rule = namedtuple("Rule", "surcharge zones spans cents")
+OLD_NAMES = ["weight", "size", "area"]
 
 
 def money(cents):
@@ -29,6 +30,11 @@ def money(cents):
 
 def number(measure, value):
     return f"{value / 1000:g}" if measure == 0 else str(value)
+
+
+def old_charges(zone, grams, length, size):
+    rest = size - length
+    return DEPOT["surcharges"](POSTCODES[zone], grams, rest // 2, length, rest - rest // 2)
 
 
 def causes(rules, zone, grams, length, size):
@@ -41,8 +47,7 @@ def causes(rules, zone, grams, length, size):
     if any(rule.surcharge not in charges for rule in rules):
         return []
 
-    rest = size - length
-    old = DEPOT["surcharges"](POSTCODES[zone], grams, rest // 2, length, rest - rest // 2)
+    old = old_charges(zone, grams, length, size)
     new = {name: cents for name, (_, cents) in charges.items()}
     if sum(old.values()) == sum(new.values()):
         return []
@@ -55,6 +60,9 @@ def causes(rules, zone, grams, length, size):
         return f"Changed: R{row} (row {row}) charges {money(cents)} for {name}, {was}"
 
     blamed = {name for name in {*old, *new} if old.get(name, 0) != new.get(name, 0)}
+    only_new, only_old = new.keys() - OLD_NAMES, old.keys() - new.keys()
+    if sum(new[name] for name in only_new) == sum(old[name] for name in only_old):
+        blamed -= only_new | only_old
     return map(words, blamed)
 
 
@@ -111,7 +119,21 @@ def random_rules(rng, surcharge, zones=tuple(POSTCODES), spans=ANY, cuts=2):
     return [rule for piece in pieces for rule in random_rules(rng, surcharge, *piece, cuts - 1)]
 
 
-def table_text(names, rules):
+def renamed_rules(rng, surcharge):
+    """Shares an old surcharge's prices between two new names, now and then with a cent too many."""
+    edges = [[whole.start, *limits, whole.stop] for whole, limits in zip(ANY, OLD_LIMITS)]
+    bands = [itertools.starmap(range, itertools.pairwise(own)) for own in edges]
+    for zone, weights, lengths, sizes in itertools.product(POSTCODES, *bands):
+        size = max(sizes[0], lengths[-1] + 2)
+        if size <= 3 * lengths[-1]:
+            cents = old_charges(zone, weights[0], lengths[-1], size).get(surcharge, 0)
+            share, slip = rng.choice([0, cents // 2]), rng.random() < 0.05
+            yield Rule(f"{surcharge} a", [zone], (weights, lengths, sizes), share + slip)
+            yield Rule(f"{surcharge} b", [zone], (weights, lengths, sizes), cents - share)
+
+
+def table_text(rules):
+    names = sorted({rule.surcharge for rule in rules})
     rows = ["rule,surcharge,zones,weight_kg,length_cm,size_cm,price,reason"]
     for row, (surcharge, zones, spans, cents) in enumerate(rules, 2):
         limits = [f"from {number(at, s[0])} up to {number(at, s[-1])}" for at, s in enumerate(spans)]
@@ -119,12 +141,14 @@ def table_text(names, rules):
     return "\n".join([*rows, f"surcharges,{';'.join(names)},,,,,,\n"])
 
 
-def check(seed):
+def check(seed, renames=0):
     rng = random.Random(seed)
-    names = rng.sample(["weight", "size", "area"], rng.randint(2, 3))
+    names = rng.sample(OLD_NAMES, rng.randint(2, 3))
     rules = [rule for name in names for rule in random_rules(rng, name)]
+    for name in rng.sample(OLD_NAMES, renames):
+        rules = [rule for rule in rules if rule.surcharge != name] + list(renamed_rules(rng, name))
     rng.shuffle(rules)
-    Path("t.csv").write_text(table_text(names, rules))
+    Path("t.csv").write_text(table_text(rules))
     command = [os.environ["PROGRAM"], "compare", "t.csv"]
     answer = subprocess.run(command, stdout=subprocess.PIPE, text=True, timeout=60)
     assert answer.returncode == 1, f"seed {seed}"
@@ -138,3 +162,5 @@ def check(seed):
 
 for seed in range(16):
     check(seed)
+for seed in range(100, 110):
+    check(seed, renames=1 + seed % 2)
