@@ -1,13 +1,9 @@
 # Notes
 
 ## Open questions
-- What should happen to a parcel that's in two of a bill's manifests? You asked for each manifest's
-  parcels in turn, but that would bill it twice, against rule 9. So it has one line, among the first
-  manifest's, with all its rows, as if it had been scanned twice in a day. The week can therefore
-  come to less than its daily bills do.
-- Should a good scan on a later day release a held parcel? Here it doesn't, since a held parcel pays
-  nothing (rule 10). A bad row on any day, or days that disagree, hold it until the manifest is put
-  right. That goes for a number that's used again for another parcel, too.
+- For a rename, does the old code have a surcharge that it doesn't charge this parcel? Here it does:
+  it always has weight, size and area, though its invoices leave out what's free. Otherwise a rename
+  would be blamed again as soon as you raised a price from 0.00.
 
 ## Rules that must always hold
 1. Nobody pays the same surcharge twice.
@@ -21,7 +17,7 @@
    for each that it does.
 8. Once it has the right list, a table gives every answer that it gave before lists were needed,
    apart from row numbers that the list has moved, the names `surcharges` and `total`, the refusal
-   of a cell that may hide rows, and `compare`'s reaches.
+   of a cell that may hide rows, and `compare`'s reaches and its rule for renames.
 9. Every scan is on exactly one billed or held line, and no parcel is billed twice, however many of
    the bill's manifests it's in.
 10. A billed parcel pays exactly what its quote says, and a held one pays nothing.
@@ -62,8 +58,8 @@
 - Where rules with the same price overlap, the quote cites the first.
 - `compare` tries every combination of thresholds, however long that takes.
 - `compare` goes by totals, so renaming a surcharge, or two edits that cancel out, is no difference.
-  A parcel that can no longer be quoted is one. Where another edit does change a parcel's total, a
-  renamed surcharge is listed too, as one that's gone and one that's new.
+  A parcel that can no longer be quoted is one. Where a renamed surcharge also has a new price,
+  it's listed as one that's gone and one that's new.
 - A manifest's row has the wrong number of cells even if the extra one is empty, or the missing one
   is in a column that's ignored. A scan that's cut off inside quotation marks isn't well-formed CSV,
   so its manifest is refused.
@@ -76,6 +72,8 @@
   and İ. There an i or I with a dot added as an accent is İ.
 - A customer is spelled as on the first row of any manifest that names them, even one that's a
   parcel's second scan. Their line of sums is placed by their first billed or held line.
+- A good scan in a later manifest doesn't release a held parcel. A number that's used again for
+  another parcel is taken for the same one.
 - A manifest whose name is typed twice changes no amount or count. Its rows are just listed twice.
   Under another name, its rows with no parcel number are held a second time.
 - A bill is always UTF-8, so a byte of a manifest's name that isn't is shown as a stand-in character.

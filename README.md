@@ -47,7 +47,11 @@ zones, and the least and greatest of each measure, of all the parcels whose tota
 cause, whether tried or not. Not every parcel within a reach need have changed. A "Stopped" entry,
 for a parcel that can no longer be quoted, has no reach.
 
-This takes under a second. The combinations multiply, so 70 weight bands with 10 each of length and
+A rename isn't a cause. For each parcel, `compare` adds up the surcharges that only the table has,
+and those that only the old code has. If the two sums are equal, it blames none of them for that
+parcel.
+
+The run above takes under a second. The combinations multiply, so 70 weight bands with 10 each of length and
 size make 4 million parcels and take about half a minute. With 140 weight bands and 27 each of length
 and size, it's 39 million parcels and about seven minutes, with nothing printed until the end.
 

@@ -44,18 +44,30 @@ pub type Comparison {
   // A difference is never counted without being shown.
   claim @different >= 0 and (@different == 0) == @examples.is_empty()
 
-// What the cause says of the parcel is true, given the old code's invoice for it. If its quote
-// stops, only a reason for that will do.
+// The surcharges that only the table has come to as much as those that only the old code has.
+spec fn is_rename(charges: [Rule], invoice: Invoice) -> Bool {
+  opaque
+  only_new = charges.filter(rule => not invoice.knows(rule.surcharge.name))
+  only_old = invoice.lines.entry_list()
+    .filter(line => not charges.any(rule => rule.surcharge.name == line.key))
+  only_new.sum(rule => rule.price.units) == only_old.sum(line => line.value.units)
+}
+
+// What the cause says of the parcel is true, given the old code's invoice for it, and is no part of
+// a rename. If its quote stops, only a reason for that will do.
 spec fn explains(cause: Cause, rules: [Rule], shipment: Shipment, invoice: Invoice) -> Bool {
   opaque
   if is_stopped(rules, shipment) and cause is not :stopped(_) { return false }
 
+  is_renamed = is_rename(charges_for(rules, shipment), invoice)
   match cause {
     :repriced(rule, old_price) => charges_for(rules, shipment).has(rule)
       and old_price == (invoice.lines.get(rule.surcharge.name) else 0)
       and old_price != rule.price
+      and (invoice.knows(rule.surcharge.name) or not is_renamed)
     :dropped(surcharge, old_price) => invoice.lines.get(surcharge) == old_price
       and every rule in rules { rule.surcharge.name != surcharge }
+      and not is_renamed
     :stopped(stop) => is_reason(stop, rules, shipment)
   }
 }
@@ -327,37 +339,51 @@ fn Comparison.add_difference(edit self, found: [Cause], example: Example) {
 }
 
 fn causes(invoice: Invoice, priced: Quote) -> List<Cause> {
+  spec is_renamed = is_rename(priced.charges, invoice)
+
   claim every cause in result {
     match cause {
       :repriced(rule, old_price) => priced.charges.has(rule)
         and old_price == invoice.price_of(rule.surcharge.name)
         and old_price != rule.price
+        and (invoice.knows(rule.surcharge.name) or not is_renamed)
       :dropped(surcharge, old_price) => invoice.lines.get(surcharge) == old_price
         and every rule in priced.charges { rule.surcharge.name != surcharge }
+        and not is_renamed
       :stopped(_) => false
     }
   }
 
   claim every rule in priced.charges {
     old_price = invoice.price_of(rule.surcharge.name)
-    rule.price == old_price or result.has(:repriced(rule, old_price))
+    rule.price == old_price
+      or (is_renamed and not invoice.knows(rule.surcharge.name))
+      or result.has(:repriced(rule, old_price))
   }
 
   claim every surcharge, old_price in invoice.lines {
     priced.charges.any(rule => rule.surcharge.name == surcharge)
+      or is_renamed
       or result.has(:dropped(surcharge, old_price))
   }
 
-  var found = List<Cause>()
+  var found = List<Cause>(), only_new: Money = 0, only_old: Money = 0
   for rule in priced.charges {
     old_price = invoice.price_of(rule.surcharge.name)
     if rule.price != old_price { found.push(:repriced(rule, old_price)) }
+    if not invoice.knows(rule.surcharge.name) { only_new += rule.price }
   }
 
   for surcharge, old_price in invoice.lines {
     if not priced.charges.any(rule => rule.surcharge.name == surcharge) {
       found.push(:dropped(surcharge, old_price))
+      only_old += old_price
     }
+  }
+
+  // The parcel pays as much under the new names as it did under the old, so they aren't to blame.
+  if only_new == only_old {
+    found.retain(cause => cause is :repriced(rule, _) and invoice.knows(rule.surcharge.name))
   }
 
   found

@@ -70,6 +70,16 @@ test "renaming a surcharge changes no price" {
   expect differences(edited(",area,", ",distance,").replace("; area", "; distance")).is_empty()
 }
 
+test "a rename isn't blamed for a charge that used to be free" {
+  tariff = edited("0.00,Standard weight", "0.50,Standard weight").replace("area,", "distance,")
+  expect differences(tariff) == ["W1: 1 1 1000 0.00 0.50"]
+}
+
+test "a renamed surcharge is still blamed for the parcels whose price it changes" {
+  expect differences(edited("8.04", "8.05").replace("area,", "distance,"))
+    == ["A6: 21000 1 8000 12.54 12.55", "no area: 21000 1 8000 12.54 12.55"]
+}
+
 test "a parcel that can no longer be quoted is a difference" {
   expect differences(edited("over 50", "over 51")) == ["gap: 50001 1 1000 25.00 none"]
   expect differences(edited("over 50", "over 49")) == ["conflict: 49001 1 1000 12.00 none"]

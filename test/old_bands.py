@@ -4,6 +4,7 @@
 That is, its prices depend only on a parcel's zone, and on which of the bands in src/probes.stet its
 weight, length and size are in. There are too many parcels to try, so the real `surcharges` is run
 on whole bands in place of numbers. It fails if it asks anything whose answer differs within a band.
+It also checks that src/legacy.stet lists just the surcharges that the old code has.
 """
 import itertools
 import operator
@@ -102,14 +103,16 @@ def check_cell(source, zone, weight, length, size):
     lines = depot["surcharges"](postcode, weight, *(Sides(letter, size) for letter in "abc"))
     if not all(type(cents) is int for cents in lines.values()):
         raise NotFlat("a price isn't a flat amount")
+    return lines
 
 
 def check(source, thresholds):
+    """Returns the names of the surcharges that any parcel pays."""
     depot = {}
     exec(source, depot)
     zones = {depot["zone_for"](f"{number:04}") for number in range(10_000)}
-    for cell in itertools.product(zones, *(bands(name, thresholds) for name in LIMITS)):
-        check_cell(source, *cell)
+    cells = itertools.product(zones, *(bands(name, thresholds) for name in LIMITS))
+    return {surcharge for cell in cells for surcharge in check_cell(source, *cell)}
 
 
 def expect_caught(slip, source, thresholds):
@@ -120,7 +123,9 @@ def expect_caught(slip, source, thresholds):
     raise SystemExit(f"the check didn't notice {slip}")
 
 
-check(DEPOT, THRESHOLDS)
+charged = check(DEPOT, THRESHOLDS)
+names = re.search(r"const old_surcharges.*", (PROJECT / "src/legacy.stet").read_text())[0]
+assert charged == set(re.findall(r'"(.*?)"', names)), f"old_surcharges has to list {charged}"
 
 # The check has to fail if a threshold is left off the list, or if the old code gains a quirk.
 for name, listed in THRESHOLDS.items():
