@@ -44,13 +44,20 @@ pub type Comparison {
   // A difference is never counted without being shown.
   claim @different >= 0 and (@different == 0) == @examples.is_empty()
 
+spec fn cents_only_new(charges: [Rule], invoice: Invoice) -> Int {
+  charges.sum(rule => if invoice.knows(rule.surcharge.name) { 0 } else { rule.price.units })
+}
+
+spec fn cents_only_old(charges: [Rule], lines: [MapEntry<Text, Price>]) -> Int {
+  lines.sum(line => {
+    if charges.any(rule => rule.surcharge.name == line.key) { 0 } else { line.value.units }
+  })
+}
+
 // The surcharges that only the table has come to as much as those that only the old code has.
 spec fn is_rename(charges: [Rule], invoice: Invoice) -> Bool {
   opaque
-  only_new = charges.filter(rule => not invoice.knows(rule.surcharge.name))
-  only_old = invoice.lines.entry_list()
-    .filter(line => not charges.any(rule => rule.surcharge.name == line.key))
-  only_new.sum(rule => rule.price.units) == only_old.sum(line => line.value.units)
+  cents_only_new(charges, invoice) == cents_only_old(charges, invoice.lines.entry_list())
 }
 
 // What the cause says of the parcel is true, given the old code's invoice for it, and is no part of
@@ -367,24 +374,41 @@ fn causes(invoice: Invoice, priced: Quote) -> List<Cause> {
       or result.has(:dropped(surcharge, old_price))
   }
 
-  var found = List<Cause>(), only_new: Money = 0, only_old: Money = 0
+  is_even = renames_cancel_out(invoice, priced)
+  var found = List<Cause>()
   for rule in priced.charges {
     old_price = invoice.price_of(rule.surcharge.name)
-    if rule.price != old_price { found.push(:repriced(rule, old_price)) }
-    if not invoice.knows(rule.surcharge.name) { only_new += rule.price }
-  }
-
-  for surcharge, old_price in invoice.lines {
-    if not priced.charges.any(rule => rule.surcharge.name == surcharge) {
-      found.push(:dropped(surcharge, old_price))
-      only_old += old_price
+    if rule.price != old_price and (not is_even or invoice.knows(rule.surcharge.name)) {
+      found.push(:repriced(rule, old_price))
     }
   }
 
-  // The parcel pays as much under the new names as it did under the old, so they aren't to blame.
-  if only_new == only_old {
-    found.retain(cause => cause is :repriced(rule, _) and invoice.knows(rule.surcharge.name))
+  for surcharge, old_price in invoice.lines {
+    if not is_even and not priced.charges.any(rule => rule.surcharge.name == surcharge) {
+      found.push(:dropped(surcharge, old_price))
+    }
   }
 
   found
+}
+
+// The parcel pays as much under the table's new names as it did under those that are gone.
+fn renames_cancel_out(invoice: Invoice, priced: Quote) -> Bool {
+  claim result == is_rename(priced.charges, invoice)
+
+  var only_new: Money = 0, only_old: Money = 0
+  for at, rule in priced.charges {
+    invariant only_new.units == cents_only_new(priced.charges[..at], invoice)
+
+    if not invoice.knows(rule.surcharge.name) { only_new += rule.price }
+  }
+
+  lines = invoice.lines.entry_list()
+  for at, line in lines {
+    invariant only_old.units == cents_only_old(priced.charges, lines[..at])
+
+    if not priced.charges.any(rule => rule.surcharge.name == line.key) { only_old += line.value }
+  }
+
+  only_new == only_old
 }
