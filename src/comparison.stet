@@ -6,7 +6,7 @@ import ./money { Money, Price }
 import ./parcels { Parcel, Postcode }
 import ./probes { Probes, are_in_same_old_bands, is_priced_alike, stands_in }
 import ./quotes { Quote, Rule, Stop, cents_for, charges_for, is_reason, is_stopped }
-import ./regions { Region, Shipment }
+import ./regions { Bound, Region, Shipment, has_bound, is_inside, meets }
 import ./zones { District, UnknownZone, Zone, was_asked_about, was_found_in, was_named }
 
 // One edit changes many parcels' prices, so differences are grouped by what's behind them.
@@ -120,25 +120,78 @@ spec fn is_noticed(
   cents_for(rules, shipment) == invoice.cents() or (has_one and has_all)
 }
 
+// The table quotes the parcel, at a total that isn't the invoice's, and this is a cause of that.
+spec fn is_changed_by(cause: Cause, rules: [Rule], shipment: Shipment, invoice: Invoice) -> Bool {
+  opaque
+  not is_stopped(rules, shipment)
+    and cents_for(rules, shipment) != invoice.cents()
+    and explains(cause, rules, shipment, invoice)
+}
+
+spec fn is_within_reach(shipment: Shipment, cause: Cause, reaches: Reaches) -> Bool {
+  opaque
+  reaches.get(cause) is some(reach) and is_inside(shipment, reach)
+}
+
+spec fn is_bound_of(bound: Bound, cause: Cause, reaches: Reaches) -> Bool {
+  opaque
+  reaches.get(cause) is some(reach) and has_bound(reach, bound)
+}
+
+// If the parcel's total changes, it's within the reach of each of its causes.
+spec fn is_reached(shipment: Shipment, rules: [Rule], invoice: Invoice, reaches: Reaches) -> Bool {
+  opaque
+  every cause: Cause {
+    if is_changed_by(cause, rules, shipment, invoice) { is_within_reach(shipment, cause, reaches) }
+  }
+}
+
+// Some parcel meets the bound, and has its total changed by this cause, going by the invoice of one
+// that's in the same bands of the old code.
+spec fn was_met(bound: Bound, cause: Cause, rules: [Rule], postcode: Postcode, zone: Zone) -> Bool {
+  any Legacy.invoices(asked, batch) returned invoices {
+    asked == postcode and any at in 0..min(batch.size, invoices.size) {
+      is_met_near(bound, cause, rules, Shipment { zone, parcel: batch[at] }, invoices[at])
+    }
+  }
+}
+
+spec fn is_met_near(
+  bound: Bound,
+  cause: Cause,
+  rules: [Rule],
+  tried: Shipment,
+  invoice: Invoice,
+) -> Bool {
+  opaque
+  any parcel: Parcel {
+    are_in_same_old_bands(tried.parcel, parcel)
+      and meets(Shipment { ..tried, parcel }, bound)
+      and is_changed_by(cause, rules, Shipment { ..tried, parcel }, invoice)
+  }
+}
+
 // The parcel's price was held against the invoice of one that's in the same bands of the old code.
 spec fn was_compared(
   postcode: Postcode,
   shipment: Shipment,
   rules: [Rule],
   examples: Examples,
+  reaches: Reaches,
 ) -> Bool {
   any Legacy.invoices(asked, batch) returned invoices {
     asked == postcode and any at in 0..min(batch.size, invoices.size) {
       are_in_same_old_bands(batch[at], shipment.parcel)
         and is_noticed(shipment, rules, invoices[at], examples)
+        and is_reached(shipment, rules, invoices[at], reaches)
     }
   }
 }
 
-spec fn was_zone_compared(zone: Zone, rules: [Rule], examples: Examples) -> Bool {
+spec fn was_zone_compared(zone: Zone, rules: [Rule], examples: Examples, reaches: Reaches) -> Bool {
   any postcode: Postcode {
     was_found_in(postcode, zone) and every parcel: Parcel {
-      was_compared(postcode, Shipment { zone, parcel }, rules, examples)
+      was_compared(postcode, Shipment { zone, parcel }, rules, examples, reaches)
     }
   }
 }
@@ -151,16 +204,31 @@ pub fn compare(rules: [Rule]) -> Comparison {
     }
   }
 
-  // No changed price is missed, for any parcel in the zone of any postal code. That holds so long
-  // as the old code has one price for each zone and combination of bands, which test/old_bands.py
-  // checks.
+  // No changed price is missed, or left out of a reach, for any parcel in the zone of any postal
+  // code. That holds so long as the old code has one price for each zone and combination of bands,
+  // which test/old_bands.py checks.
   claim if succeeds {
     every number in 0..10_000 { was_asked_about(number) }
   }
 
   claim if succeeds {
     every zone: Zone {
-      not was_named(zone) or was_zone_compared(zone, rules, result.examples)
+      not was_named(zone) or was_zone_compared(zone, rules, result.examples, result.reaches)
+    }
+  }
+
+  // No reach is wider than it has to be.
+  claim if succeeds {
+    every cause: Cause {
+      every bound: Bound {
+        if is_bound_of(bound, cause, result.reaches) {
+          any postcode: Postcode {
+            any zone: Zone {
+              was_found_in(postcode, zone) and was_met(bound, cause, rules, postcode, zone)
+            }
+          }
+        }
+      }
     }
   }
 
@@ -171,7 +239,13 @@ pub fn compare(rules: [Rule]) -> Comparison {
     invariant every done in districts[..at] {
       if done.zone is :known(zone) {
         every parcel: Parcel {
-          was_compared(done.first, Shipment { zone, parcel }, rules, comparison.examples)
+          was_compared(
+            done.first,
+            Shipment { zone, parcel },
+            rules,
+            comparison.examples,
+            comparison.reaches,
+          )
         }
       }
     }
@@ -193,11 +267,14 @@ fn Comparison.add_district(
   district: District,
   zone: Zone,
 ) {
+  proved require probes.stand_in(rules)
+
   claim are_new_ones_real(@examples, old @examples, rules, [district.first, district.last], zone)
-  claim keeps_causes(@examples, old @examples)
+  claim are_new_bounds_met(@reaches, old @reaches, rules, [district.first, district.last], zone)
+  claim keeps_causes(@examples, old @examples) and keeps_reaches(@reaches, old @reaches)
   claim if succeeds and probes.cover(rules) {
     every parcel: Parcel {
-      was_compared(district.first, Shipment { zone, parcel }, rules, @examples)
+      was_compared(district.first, Shipment { zone, parcel }, rules, @examples, @reaches)
     }
   }
 
@@ -212,11 +289,14 @@ fn Comparison.add_postcode(
   postcode: Postcode,
   zone: Zone,
 ) {
+  proved require probes.stand_in(rules)
+
   claim are_new_ones_real(@examples, old @examples, rules, [postcode], zone)
-  claim keeps_causes(@examples, old @examples)
+  claim are_new_bounds_met(@reaches, old @reaches, rules, [postcode], zone)
+  claim keeps_causes(@examples, old @examples) and keeps_reaches(@reaches, old @reaches)
   claim if succeeds and probes.cover(rules) {
     every parcel: Parcel {
-      was_compared(postcode, Shipment { zone, parcel }, rules, @examples)
+      was_compared(postcode, Shipment { zone, parcel }, rules, @examples, @reaches)
     }
   }
 
@@ -225,8 +305,8 @@ fn Comparison.add_postcode(
       every probe: Parcel {
         if probes.has(probe)
             and probes.weights[..at].has(probe.grams)
-            and stands_in(probe, parcel, rules) {
-          was_compared(postcode, Shipment { zone, parcel }, rules, @examples)
+            and probes.is_tried_for(probe, parcel) {
+          was_compared(postcode, Shipment { zone, parcel }, rules, @examples, @reaches)
         }
       }
     }
@@ -243,13 +323,16 @@ fn Comparison.add_batch(
   postcode: Postcode,
   zone: Zone,
 ) {
+  proved require probes.stand_in(rules)
+
   claim are_new_ones_real(@examples, old @examples, rules, [postcode], zone)
-  claim keeps_causes(@examples, old @examples)
+  claim are_new_bounds_met(@reaches, old @reaches, rules, [postcode], zone)
+  claim keeps_causes(@examples, old @examples) and keeps_reaches(@reaches, old @reaches)
   claim if succeeds {
     every parcel: Parcel {
       every probe in batch {
-        if stands_in(probe, parcel, rules) {
-          was_compared(postcode, Shipment { zone, parcel }, rules, @examples)
+        if probes.is_tried_for(probe, parcel) {
+          was_compared(postcode, Shipment { zone, parcel }, rules, @examples, @reaches)
         }
       }
     }
@@ -257,13 +340,22 @@ fn Comparison.add_batch(
 
   invoices = Legacy.invoices(postcode, batch)
   for at, invoice in invoices {
+    invariant every parcel: Parcel {
+      every done in 0..at {
+        if probes.is_tried_for(batch[done], parcel) {
+          is_reached(Shipment { zone, parcel }, rules, invoices[done], @reaches)
+        }
+      }
+    }
+
     @add(rules, probes, postcode, Shipment { zone, parcel: batch[at] }, invoice)
   }
 
   prove every parcel: Parcel {
     every at in 0..batch.size {
-      if stands_in(batch[at], parcel, rules) {
+      if probes.is_tried_for(batch[at], parcel) {
         is_noticed(Shipment { zone, parcel }, rules, invoices[at], @examples)
+          and is_reached(Shipment { zone, parcel }, rules, invoices[at], @reaches)
       }
     }
   } by {
@@ -279,6 +371,8 @@ fn Comparison.add(
   shipment: Shipment,
   invoice: Invoice,
 ) {
+  proved require probes.stand_in(rules)
+
   claim every cause, example in @examples {
     (old @examples).get(cause) == example
       or (example.postcode == postcode
@@ -288,6 +382,23 @@ fn Comparison.add(
   }
 
   claim keeps_causes(@examples, old @examples) and is_noticed(shipment, rules, invoice, @examples)
+  claim keeps_reaches(@reaches, old @reaches)
+  claim every parcel: Parcel {
+    if probes.is_tried_for(shipment.parcel, parcel) {
+      is_reached(Shipment { ..shipment, parcel }, rules, invoice, @reaches)
+    }
+  }
+
+  claim every cause: Cause {
+    every bound: Bound {
+      if is_bound_of(bound, cause, @reaches) {
+        is_bound_of(bound, cause, old @reaches)
+          or is_met_near(bound, cause, rules, shipment, invoice)
+      }
+    }
+  }
+
+  proof are_changed_alike(probes, rules, shipment, invoice)
 
   @tried += 1
   old_total = invoice.total()
@@ -322,6 +433,21 @@ fn Comparison.add(
 }
 
 fn widen(edit reaches: Reaches, found: [Cause], changed: Region) {
+  claim keeps_reaches(reaches, old reaches)
+  claim every cause in found {
+    every shipment: Shipment {
+      if is_inside(shipment, changed) { is_within_reach(shipment, cause, reaches) }
+    }
+  }
+
+  claim every cause: Cause {
+    every bound: Bound {
+      if is_bound_of(bound, cause, reaches) {
+        is_bound_of(bound, cause, old reaches) or (found.has(cause) and has_bound(changed, bound))
+      }
+    }
+  }
+
   for cause in found {
     edit reach = reaches.get_or_insert_by(cause, () => changed)
     reach = reach.around(changed)

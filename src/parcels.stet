@@ -38,6 +38,19 @@ pub fn Parcel.at_least(grams: Int, length: Int, size: Int) -> Parcel? {
 
 // Returns the largest parcel whose measures are at most these, or none if no parcel is that small.
 pub fn Parcel.at_most(grams: Int, length: Int, size: Int) -> Parcel? {
+  claim if result is some(most) {
+    most.grams <= grams and most.length() <= length and most.size() <= size
+  }
+
+  claim every other: Parcel {
+    if other.grams <= grams and other.length() <= length and other.size() <= size {
+      result is some(most)
+        and most.grams >= other.grams
+        and most.length() >= other.length()
+        and most.size() >= other.size()
+    }
+  }
+
   if grams < 1 or length < 1 or size < 3 { return none }
   longest = min(min(length, max_side_cm), size - 2)
   other_sides = min(size, 3 * longest) - longest

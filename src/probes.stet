@@ -4,7 +4,7 @@
 // around the thresholds of both finds any difference between them.
 import ./parcels { Grams, Parcel }
 import ./quotes { Rule, Stop, charges_for, is_reason, is_stopped }
-import ./regions { Measure, Region, Shipment, is_inside }
+import ./regions { Bound, Measure, Region, Shipment, has_bound, is_inside, meets }
 import ./zones { Zone }
 
 // Here a threshold is the first value of a new band. These are read from legacy/depot.py, and are
@@ -94,6 +94,7 @@ spec fn has_thresholds(values: [Int], rules: [Rule], measure: Measure) -> Bool {
 fn values_around(rules: [Rule], measure: Measure) -> List<Int> {
   claim every value in result { measure.limits.has(value) }
   claim has_thresholds(result, rules, measure)
+  claim result.is_sorted()
 
   var values = Set<Int>()
   found = thresholds(rules, measure)
@@ -119,14 +120,36 @@ pub type Probes {
   sizes: List<Int>,
   shapes: List<Parcel>,
 }
+  claim @weights.is_sorted() and @lengths.is_sorted() and @sizes.is_sorted()
 
 pub spec fn Probes.has(self, probe: Parcel) -> Bool {
   @weights.has(probe.grams) and @shapes.has(Parcel { ..probe, grams: 1 })
 }
 
+// Going up from `low` to `high` reaches none of the values.
+spec fn is_short_of_next(values: [Int], low: Int, high: Int) -> Bool {
+  low <= high and every value in values { value <= low or high < value }
+}
+
+pub spec fn Probes.is_tried_for(self, probe: Parcel, parcel: Parcel) -> Bool {
+  opaque
+  is_short_of_next(@weights, probe.grams, parcel.grams)
+    and is_short_of_next(@lengths, probe.length(), parcel.length())
+    and is_short_of_next(@sizes, probe.size(), parcel.size())
+}
+
+// A probe is tried for every parcel, and stands in for all that it's tried for.
 pub spec fn Probes.cover(self, rules: [Rule]) -> Bool {
   every parcel: Parcel {
-    any probe: Parcel { @has(probe) and stands_in(probe, parcel, rules) }
+    any probe: Parcel { @has(probe) and @is_tried_for(probe, parcel) }
+  } and @stand_in(rules)
+}
+
+pub spec fn Probes.stand_in(self, rules: [Rule]) -> Bool {
+  every probe: Parcel {
+    every parcel: Parcel {
+      if @is_tried_for(probe, parcel) { stands_in(probe, parcel, rules) }
+    }
   }
 }
 
@@ -141,13 +164,21 @@ pub fn Probes.new(rules: [Rule]) -> Probes {
 
   // The probe for a parcel is the smallest one that reaches the start of each of its bands.
   prove every parcel: Parcel {
-    any probe: Parcel { probes.has(probe) and stands_in(probe, parcel, rules) }
+    any probe: Parcel { probes.has(probe) and probes.is_tried_for(probe, parcel) }
   } by {
     spec grams = band_start(probes.weights, parcel.grams)
     spec length = band_start(probes.lengths, parcel.length())
     spec size = band_start(probes.sizes, parcel.size())
     spec probe = Parcel { ..least_shape(length, size), grams }
     prove probes.has(probe)
+    prove probes.is_tried_for(probe, parcel)
+  }
+
+  prove every probe: Parcel {
+    every parcel: Parcel {
+      if probes.is_tried_for(probe, parcel) { stands_in(probe, parcel, rules) }
+    }
+  } by {
     band_is_unbroken(:weight, rules, probes.weights, probe.grams, parcel.grams)
     band_is_unbroken(:length, rules, probes.lengths, probe.length(), parcel.length())
     band_is_unbroken(:size, rules, probes.sizes, probe.size(), parcel.size())
@@ -194,17 +225,35 @@ pub fn Probes.weighing(self, grams: Grams) -> List<Parcel> {
 // Returns the parcels that a probe is tried for, from itself to just short of the next values. The
 // largest of them is often no probe, since a limit on length also limits size, and the other way.
 pub fn Probes.region_of(self, probe: Shipment) -> Region {
+  claim every parcel: Parcel {
+    if @is_tried_for(probe.parcel, parcel) { is_inside(Shipment { ..probe, parcel }, result) }
+  }
+
+  claim every bound: Bound {
+    if has_bound(result, bound) {
+      any parcel: Parcel {
+        @is_tried_for(probe.parcel, parcel) and meets(Shipment { ..probe, parcel }, bound)
+      }
+    }
+  }
+
   least = probe.parcel
   most = Parcel.at_most(
     band_end(:weight, @weights, least.grams),
     band_end(:length, @lengths, least.length()),
     band_end(:size, @sizes, least.size()),
   ) else panic("the probe itself is that small")
+  prove @is_tried_for(least, least) and @is_tried_for(least, most)
   Region.between(probe.zone, least, most)
 }
 
 // Returns the last number before the next of the sorted values.
 fn band_end(measure: Measure, values: [Int], value: Int) -> Int {
+  proved require values.is_sorted(), measure.limits.has(value)
+
+  claim is_short_of_next(values, value, result)
+  claim values.has(result + 1) or result + 1 == measure.limits.until
+
   next = values.get(values.partition_point(other => other <= value)) else measure.limits.until
   next - 1
 }
@@ -220,7 +269,7 @@ spec fn band_start(values: [Int], value: Int) -> Int {
 
 proof fn band_is_unbroken(measure: Measure, rules: [Rule], values: [Int], low: Int, high: Int) {
   require has_thresholds(values, rules, measure), measure.limits.has(high)
-  require band_start(values, high) <= low <= high
+  require measure.limits.has(low), is_short_of_next(values, low, high)
 
   claim is_in_one_band(measure, rules, low, high)
 }

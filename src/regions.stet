@@ -70,6 +70,28 @@ pub spec fn has_parcel(region: Region) -> Bool {
   any shipment: Shipment { is_inside(shipment, region) }
 }
 
+// One of a region's zones, or one end of one of its spans.
+pub spec type Bound = zone(Zone) | least(Measure, Int) | greatest(Measure, Int)
+
+pub spec fn has_bound(region: Region, bound: Bound) -> Bool {
+  match bound {
+    :zone(zone) => region.zones.has(zone)
+    :least(measure, value) => value == region.span(measure).from
+    :greatest(measure, value) => value == region.span(measure).until - 1
+  }
+}
+
+pub spec fn meets(shipment: Shipment, bound: Bound) -> Bool {
+  match bound {
+    :zone(zone) => shipment.zone == zone
+    :least(measure, value) | :greatest(measure, value) => match measure {
+      :weight => shipment.parcel.grams == value
+      :length => shipment.parcel.length() == value
+      :size => shipment.parcel.size() == value
+    }
+  }
+}
+
 // Returns the region's smallest parcel. There may be none even though every span has room, since
 // no parcel is 200 cm long with a size of 100 cm.
 pub fn Region.example(self) -> Shipment? {
@@ -141,6 +163,10 @@ fn Span.around(self, other: Span) -> Span {
 pub fn Region.around(self, other: Region) -> Region {
   claim every shipment: Shipment {
     if is_inside(shipment, self) or is_inside(shipment, other) { is_inside(shipment, result) }
+  }
+
+  claim every bound: Bound {
+    if has_bound(result, bound) { has_bound(self, bound) or has_bound(other, bound) }
   }
 
   Region {

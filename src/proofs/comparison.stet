@@ -52,3 +52,58 @@ proof fn is_noticed_by_probe(
 
   is_priced_alike(Shipment { zone, parcel: probe }, Shipment { zone, parcel }, rules)
 }
+
+// Each bound was there before, or else a parcel to one of these postal codes meets it.
+spec fn are_new_bounds_met(
+  reaches: Reaches,
+  before: Reaches,
+  rules: [Rule],
+  postcodes: [Postcode],
+  zone: Zone,
+) -> Bool {
+  every cause: Cause {
+    every bound: Bound {
+      if is_bound_of(bound, cause, reaches) {
+        is_bound_of(bound, cause, before)
+          or any postcode in postcodes { was_met(bound, cause, rules, postcode, zone) }
+      }
+    }
+  }
+}
+
+spec fn keeps_reaches(reaches: Reaches, before: Reaches) -> Bool {
+  every cause: Cause {
+    every shipment: Shipment {
+      if is_within_reach(shipment, cause, before) { is_within_reach(shipment, cause, reaches) }
+    }
+  }
+}
+
+proof fn stays_reached(
+  shipment: Shipment,
+  rules: [Rule],
+  invoice: Invoice,
+  before: Reaches,
+  reaches: Reaches,
+) {
+  about is_reached(shipment, rules, invoice, before), keeps_reaches(reaches, before)
+
+  require is_reached(shipment, rules, invoice, before), keeps_reaches(reaches, before)
+
+  claim is_reached(shipment, rules, invoice, reaches)
+}
+
+proof fn are_changed_alike(probes: Probes, rules: [Rule], probe: Shipment, invoice: Invoice) {
+  require probes.stand_in(rules)
+
+  claim every parcel: Parcel {
+    every cause: Cause {
+      if probes.is_tried_for(probe.parcel, parcel) {
+        is_changed_by(cause, rules, Shipment { ..probe, parcel }, invoice)
+          == is_changed_by(cause, rules, probe, invoice)
+      }
+    }
+  } by {
+    is_priced_alike(probe, Shipment { ..probe, parcel }, rules)
+  }
+}
