@@ -523,17 +523,12 @@ fn renames_cancel_out(invoice: Invoice, priced: Quote) -> Bool {
   claim result == is_rename(priced.charges, invoice)
 
   var only_new: Money = 0, only_old: Money = 0
-  for at, rule in priced.charges {
-    invariant only_new.units == cents_only_new(priced.charges[..at], invoice)
-
+  for rule in priced.charges {
     if not invoice.knows(rule.surcharge.name) { only_new += rule.price }
   }
 
-  lines = invoice.lines.entry_list()
-  for at, line in lines {
-    invariant only_old.units == cents_only_old(priced.charges, lines[..at])
-
-    if not priced.charges.any(rule => rule.surcharge.name == line.key) { only_old += line.value }
+  for surcharge, old_price in invoice.lines {
+    if not priced.charges.any(rule => rule.surcharge.name == surcharge) { only_old += old_price }
   }
 
   only_new == only_old

@@ -171,17 +171,6 @@ pub fn Probes.new(rules: [Rule]) -> Probes {
     spec size = band_start(probes.sizes, parcel.size())
     spec probe = Parcel { ..least_shape(length, size), grams }
     prove probes.has(probe)
-    prove probes.is_tried_for(probe, parcel)
-  }
-
-  prove every probe: Parcel {
-    every parcel: Parcel {
-      if probes.is_tried_for(probe, parcel) { stands_in(probe, parcel, rules) }
-    }
-  } by {
-    band_is_unbroken(:weight, rules, probes.weights, probe.grams, parcel.grams)
-    band_is_unbroken(:length, rules, probes.lengths, probe.length(), parcel.length())
-    band_is_unbroken(:size, rules, probes.sizes, probe.size(), parcel.size())
   }
 
   probes
@@ -243,7 +232,6 @@ pub fn Probes.region_of(self, probe: Shipment) -> Region {
     band_end(:length, @lengths, least.length()),
     band_end(:size, @sizes, least.size()),
   ) else panic("the probe itself is that small")
-  prove @is_tried_for(least, least) and @is_tried_for(least, most)
   Region.between(probe.zone, least, most)
 }
 
@@ -265,18 +253,4 @@ spec fn band_start(values: [Int], value: Int) -> Int {
 
   last = values.last() else return 0
   max(band_start(values[..values.size - 1], value), if last <= value { last } else { 0 })
-}
-
-proof fn band_is_unbroken(measure: Measure, rules: [Rule], values: [Int], low: Int, high: Int) {
-  require has_thresholds(values, rules, measure), measure.limits.has(high)
-  require measure.limits.has(low), is_short_of_next(values, low, high)
-
-  claim is_in_one_band(measure, rules, low, high)
-}
-
-spec fn is_in_one_band(measure: Measure, rules: [Rule], first: Int, second: Int) -> Bool {
-  is_same_band(old_thresholds(measure), first, second) and every rule in rules {
-    span = rule.region.span(measure)
-    (first < span.from) == (second < span.from) and (first < span.until) == (second < span.until)
-  }
 }

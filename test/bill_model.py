@@ -184,7 +184,8 @@ def random_rows(rng, count):
         return rng.choice([name, name, name.upper(), spaced, name + "\u200b"])
 
     def fresh():
-        similar = f"{rng.choice(['Größe', 'GRÖẞE', 'Ilık', 'İlik'])} {rng.randrange(count // 4 + 1)}"
+        similar = rng.choice(["Größe", "GRÖẞE", "Ilık", "İlik"])
+        similar += f" {rng.randrange(count // 4 + 1)}"
         return [
             f"p {rng.randrange(4 * count)}",
             rng.choice(["Acme", 'Bolt, "Nut"\nand Co', similar]),

@@ -41,7 +41,8 @@ def causes(rules, zone, grams, length, size):
     """Returns the words for each cause of a change in this parcel's total."""
     charges = {}
     for row, rule in enumerate(rules, 2):
-        if zone in rule.zones and all(n in span for n, span in zip((grams, length, size), rule.spans)):
+        is_within = all(n in span for n, span in zip((grams, length, size), rule.spans))
+        if zone in rule.zones and is_within:
             if charges.setdefault(rule.surcharge, (row, rule.cents))[1] != rule.cents:
                 return []
     if any(rule.surcharge not in charges for rule in rules):
@@ -136,7 +137,7 @@ def table_text(rules):
     names = sorted({rule.surcharge for rule in rules})
     rows = ["rule,surcharge,zones,weight_kg,length_cm,size_cm,price,reason"]
     for row, (surcharge, zones, spans, cents) in enumerate(rules, 2):
-        limits = [f"from {number(at, s[0])} up to {number(at, s[-1])}" for at, s in enumerate(spans)]
+        limits = [f"from {number(m, s[0])} up to {number(m, s[-1])}" for m, s in enumerate(spans)]
         rows.append(f"R{row},{surcharge},{' '.join(zones)},{','.join(limits)},{money(cents)},")
     return "\n".join([*rows, f"surcharges,{';'.join(names)},,,,,,\n"])
 
