@@ -39,6 +39,7 @@ expect_end 1 '700 gaps and 0 conflicts\.' check holed.csv
 banded_table 35 5 > coarse.csv
 expect_end 1 'Different: [0-9,]* of the [0-9,]* parcels tried\.' compare coarse.csv
 grep -q '^Changed: W34 (row 36) charges 34.00 for weight, where the old code charged 25.00$' out
+grep -q '^  reach: zone .*, weight 68.001 to 70 kg, length 1 to 270 cm, size 3 to 810 cm$' out
 
 # The row that's shown for a missing list is whole, however many surcharges there are.
 head -n 1 fine.csv > many.csv
