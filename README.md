@@ -53,7 +53,7 @@ parcel.
 
 The run above takes under a second. The combinations multiply, so 70 weight bands with 10 each of length and
 size make 4 million parcels and take about half a minute. With 140 weight bands and 27 each of length
-and size, it's 39 million parcels and about seven minutes, with nothing printed until the end.
+and size, it's 39 million parcels and about eight minutes, with nothing printed until the end.
 
 `bill` prices a day's manifest, and writes the bill as CSV. `--against old` adds what the old code
 charges, and `--against OTHER` what another table does.
@@ -219,10 +219,12 @@ every listed one has a rule, and none is named `total`.
 **Proved of `compare`:**
 - An example's old total is that of the Python's invoice for that parcel and postal code. Its new
   total is what the table charges there, or none if the quote stops. The two differ, and the cause
-  that's named is true of that parcel.
+  that's named is true of that parcel. It's never one of a rename whose two sums are equal.
 - No changed total is missed, **so long as the old prices depend only on the zone and on the bands
   of weight, length and size listed in src/probes.stet.** If any parcel's total changes, there's an
   example for each cause of that. If its quote stops, there's one for at least one of the reasons.
+- On that same condition, every parcel whose total changes is within the reach of each of its
+  causes. Each zone and each end of a reach is met by a parcel whose total changes with that cause.
 - It passes a table exactly when it has no example to show.
 
 Those leave out postal codes with no known zone. The old code priced them, and no table can.
@@ -249,6 +251,8 @@ Those leave out postal codes with no known zone. The old code priced them, and n
   real Python, for every zone and combination of bands, assuming that it remembers nothing between
   calls. `compare` doesn't check it, so after an edit to legacy/depot.py, run that test. Build again
   too, since the program runs its own copy of that file.
+- That the old code's surcharges are just those listed in src/legacy.stet, which the rule for renames
+  relies on. test/old_bands.py checks that too.
 - That the supplied table gives the old prices wherever the zone is known. `compare` passes it,
   which with the above covers every such parcel's total. Other tests match each charge at every
   gram, length, size and postal code, though not at every combination of those.
@@ -256,8 +260,9 @@ Those leave out postal codes with no known zone. The old code priced them, and n
   quotation marks and forms such as ligatures. Also refusing a name that could pass for another.
 - Reading the table and the options, apart from the three numbers in `--cm`. That includes reading
   the list's names, refusing a missing, second or malformed list, and the row that's shown to add.
-- Reading a manifest: that each row becomes a scan, with its own number and its manifest's name, and
-  which of its cells is the first bad one.
+- Refusing a table or manifest with a cell that may hide rows.
+- Reading a manifest: that each row becomes a scan, with its own number and its manifest's name,
+  whether it has the wrong number of cells, and which of them is the first bad one.
 - That the manifests are taken in the order given, which also decides a parcel's earliest row and
   the refused manifest that's named.
 - The order of a bill's lines, and writing them as CSV, with no manifest's name if there's only one.
@@ -269,6 +274,8 @@ Those leave out postal codes with no known zone. The old code priced them, and n
   threshold. The proof needs only one postal code for each zone, and one parcel in each combination
   of bands.
 - The exit codes, and all the wording and the numbers as they're written out.
+- That each reach is printed under its own entry, with its zones in order. test/compare_model.py
+  holds the causes and reaches of random tables to a plain model.
 - `compare`'s counts, and the postal codes that it lists as not compared.
 
 **Checked on every call:** that the Python's zone is a known one, that it gives one invoice for each
@@ -284,3 +291,11 @@ and `compare` after an edit.
 In a manifest, another kind of apostrophe or dash makes a different name. So `O'Neil` and `O’Neil`
 are two customers, each with their own sums, and `P-1` and `P–1` are two parcels, which are both
 billed.
+
+A last cell that's cut short but readable is trusted, so `20x20x210` that has lost its 0 is billed as
+`20x20x21`. So is a parcel number that a spreadsheet has spoiled: `00123` and `123` are two parcels,
+and all those saved as `3.40434E+17` are one. Two stray quotation marks with fewer than four commas
+between them can still hide a scan that's also cut off.
+
+Names are written unaltered, so a spreadsheet that opens a bill may take one, such as `=1+1`, for a
+formula.
