@@ -100,15 +100,15 @@ test "an unknown zone stops the quote" with scenarios {
   (postcode, why) = each(("9900", "the unknown zone \"FIELDPOST\""), ("0042", "no zone"))
   expect_run(
     supplied(),
-    "quote t.csv --to {postcode} --kg 1 --cm 9x9x9",
+    "quote t.csv --to {postcode} --kg 1 --cm 10x10x10",
     refused(1, "no quote: the old lookup gives {why} for {postcode}"),
   )
 }
 
-test "a conflict stops the quote" with scenarios {
+test "a conflict stops the quote, up to its last gram" with scenarios {
   expect_run(
     edited("island,under 21", "island,under 22"),
-    heavy_parcel,
+    each(heavy_parcel, "quote t.csv --to 8100 --kg 21.999 --cm 10x10x10"),
     refused(
       1,
       "no quote: two rules for the area surcharge conflict: "
@@ -262,6 +262,19 @@ test "check shows where each flaw is, with a parcel" with scenarios {
     """))
 }
 
+test "check names the zone, and each measure that limits a flaw" with scenarios {
+  tariff = edited("remote,over 2", "remote,over 3").replace("island,under 21", "island,under 22")
+  expect_run(tariff, "check t.csv", printed(1, """
+    Gap: no rule for the area surcharge fits
+      where: zone remote, weight over 2 up to 3 kg, length up to 60 cm
+      example: 2.001 kg, 1x1x1 cm, zone remote
+    Conflict: two rules for the area surcharge conflict: A5 (row 16) charges 7.00, and A6 (row 17) charges 8.04
+      where: zone island, weight from 21 under 22 kg
+      example: 21 kg, 1x1x1 cm, zone island
+    1 gap and 1 conflict.
+    """))
+}
+
 test "check sees a conflict behind an invisible character" with scenarios {
   tariff = table_of("area", "A,area,any,any,any,any,1,\nB,area\u{200b},any,any,any,any,2,")
   expect_run(tariff, "check t.csv", printed(1, """
@@ -344,6 +357,28 @@ test "compare doesn't blame a rename for another edit" with scenarios {
       reach: {every_zone}, weight 31.5 to 50 kg, length 1 to 270 cm, size 3 to 810 cm
     {not_compared}
     Different: 4,216 of the 21,080 parcels tried.
+    """))
+}
+
+test "compare doesn't blame a rename for a charge that used to be free" with scenarios {
+  tariff = edited("0.00,Standard weight", "0.50,Standard weight").replace("area,", "distance,")
+  expect_run(tariff, "compare t.csv", printed(1, """
+    Changed: W1 (row 2) charges 0.50 for weight, where the old code charged 0.00
+      example: 0.001 kg, 1x1x1 cm to 1000 (local)
+      old total 0.00, new total 0.50
+      reach: {every_zone}, weight 0.001 to 20.999 kg, length 1 to 270 cm, size 3 to 810 cm
+    {not_compared}
+    Different: 8,432 of the 21,080 parcels tried.
+    """))
+}
+
+test "compare counts a gap as a difference, and gives it no reach" with scenarios {
+  expect_run(edited("over 50", "over 51"), "compare t.csv", printed(1, """
+    Stopped: no rule for the weight surcharge fits
+      example: 50.001 kg, 1x1x1 cm to 1000 (local)
+      old total 25.00, and now no quote
+    {not_compared}
+    Different: 4,216 of the 25,296 parcels tried.
     """))
 }
 
@@ -754,6 +789,29 @@ test "a parcel in two manifests has one line, and is never billed twice" with sc
     customer,Acme,,,0.00,18.00,7.00,25.00,1 billed; 3 held
     customer,Bolt,,,0.00,0.00,0.00,0.00,0 billed; 2 held
     all,,,,0.00,18.00,7.00,25.00,1 billed; 5 held
+    """))
+}
+
+test "parcel numbers and customers are each matched by their own rule" with scenarios {
+  mon = manifest_of([
+    "Groß1,Acme,8100,2.5,210x20x20", "P2,Acme,3000,heavy,10x10x10", "P3,O'Neil,3000,21,30x30x30",
+  ])
+  tue = manifest_of([
+    "GROSS1,ACME,8100,2.50,20x20x210",
+    "P2,Acme,3000,25,10x10x10",
+    "P3,O’Neil,3000,21,30x30x30",
+    "P²,O’Neil,7000,3,10x10x10",
+  ])
+  expect_week("mon.csv tue.csv", [("mon.csv", mon), ("tue.csv", tue)], printed(1, """
+    line,customer,parcel,rows,weight,size,area,total,why
+    billed,Acme,Groß1,mon.csv:2 tue.csv:2,0.00,18.00,7.00,25.00,W1; S4; A5
+    held,Acme,P2,mon.csv:3 tue.csv:3,,,,,mon.csv row 3: bad kg
+    held,O'Neil,P3,mon.csv:4 tue.csv:4,,,,,its rows disagree
+    billed,O’Neil,P²,tue.csv:5,0.00,0.00,3.50,3.50,W1; S1; A3
+    customer,Acme,,,0.00,18.00,7.00,25.00,1 billed; 1 held
+    customer,O'Neil,,,0.00,0.00,0.00,0.00,0 billed; 1 held
+    customer,O’Neil,,,0.00,0.00,3.50,3.50,1 billed; 0 held
+    all,,,,0.00,18.00,10.50,28.50,2 billed; 2 held
     """))
 }
 
