@@ -1,27 +1,22 @@
 // Hunts for parcels that the table and the old code price differently.
 part proofs/comparison
 
+import ./causes { Cause, explains, is_changed_by }
 import ./legacy { Invoice, Legacy }
-import ./money { Money, Price }
+import ./money { Money }
 import ./parcels { Parcel, Postcode }
 import ./probes { Probes, are_in_same_old_bands, is_priced_alike, stands_in }
-import ./quotes { Quote, Rule, Stop, cents_for, charges_for, is_reason, is_stopped }
+import ./quotes { Rule, cents_for, is_stopped }
 import ./regions { Bound, Region, Shipment, has_bound, is_inside, meets }
 import ./zones { District, UnknownZone, Zone, was_asked_about, was_found_in, was_named }
 
-// One edit changes many parcels' prices, so differences are grouped by what's behind them.
-pub type Cause =
-  | repriced(rule: Rule, old_price: Price)
-  | dropped(surcharge: Text, old_price: Price)
-  | stopped(Stop)
-
-// `new_total` is none if the quote stops. `causes` counts those that affect this parcel.
+// `new_total` is none if the quote stops.
 pub data Example {
   postcode: Postcode,
   shipment: Shipment,
   old_total: Money,
   new_total: Money?,
-  causes: Int,
+  cause_count: Int,
 }
 
 pub type Examples = Map<Cause, Example>
@@ -43,41 +38,6 @@ pub type Comparison {
 
   // A difference is never counted without being shown.
   claim @different >= 0 and (@different == 0) == @examples.is_empty()
-
-spec fn cents_only_new(charges: [Rule], invoice: Invoice) -> Int {
-  charges.sum(rule => if invoice.knows(rule.surcharge.name) { 0 } else { rule.price.units })
-}
-
-spec fn cents_only_old(charges: [Rule], lines: [MapEntry<Text, Price>]) -> Int {
-  lines.sum(line => {
-    if charges.any(rule => rule.surcharge.name == line.key) { 0 } else { line.value.units }
-  })
-}
-
-// The surcharges that only the table has come to as much as those that only the old code has.
-spec fn is_rename(charges: [Rule], invoice: Invoice) -> Bool {
-  opaque
-  cents_only_new(charges, invoice) == cents_only_old(charges, invoice.lines.entry_list())
-}
-
-// What the cause says of the parcel is true, given the old code's invoice for it, and is no part of
-// a rename. If its quote stops, only a reason for that will do.
-spec fn explains(cause: Cause, rules: [Rule], shipment: Shipment, invoice: Invoice) -> Bool {
-  opaque
-  if is_stopped(rules, shipment) and cause is not :stopped(_) { return false }
-
-  is_renamed = is_rename(charges_for(rules, shipment), invoice)
-  match cause {
-    :repriced(rule, old_price) => charges_for(rules, shipment).has(rule)
-      and old_price == (invoice.lines.get(rule.surcharge.name) else 0)
-      and old_price != rule.price
-      and (invoice.knows(rule.surcharge.name) or not is_renamed)
-    :dropped(surcharge, old_price) => invoice.lines.get(surcharge) == old_price
-      and every rule in rules { rule.surcharge.name != surcharge }
-      and not is_renamed
-    :stopped(stop) => is_reason(stop, rules, shipment)
-  }
-}
 
 // The two totals are what the invoice and the table charge the example's parcel.
 spec fn has_true_totals(example: Example, rules: [Rule], invoice: Invoice) -> Bool {
@@ -118,14 +78,6 @@ spec fn is_noticed(
 
   if is_stopped(rules, shipment) { return has_one }
   cents_for(rules, shipment) == invoice.cents() or (has_one and has_all)
-}
-
-// The table quotes the parcel, at a total that isn't the invoice's, and this is a cause of that.
-spec fn is_changed_by(cause: Cause, rules: [Rule], shipment: Shipment, invoice: Invoice) -> Bool {
-  opaque
-  not is_stopped(rules, shipment)
-    and cents_for(rules, shipment) != invoice.cents()
-    and explains(cause, rules, shipment, invoice)
 }
 
 spec fn is_within_reach(shipment: Shipment, cause: Cause, reaches: Reaches) -> Bool {
@@ -408,7 +360,7 @@ fn Comparison.add(
       shipment,
       old_total,
       new_total: none,
-      causes: 1,
+      cause_count: 1,
     })
 
     return
@@ -416,7 +368,7 @@ fn Comparison.add(
 
   if priced.total() == old_total { return }
 
-  found = causes(invoice, priced)
+  found = causes.between(invoice, priced)
   prove every cause: Cause {
     if explains(cause, rules, shipment, invoice) { found.has(cause) }
   }
@@ -426,7 +378,7 @@ fn Comparison.add(
     shipment,
     old_total,
     new_total: priced.total(),
-    causes: found.size,
+    cause_count: found.size,
   })
 
   widen(edit @reaches, found, probes.region_of(shipment))
@@ -466,70 +418,7 @@ fn Comparison.add_difference(edit self, found: [Cause], example: Example) {
 
   @different += 1
   for cause in found {
-    if @examples.get(cause) is some(best) and best.causes <= example.causes { continue }
+    if @examples.get(cause) is some(best) and best.cause_count <= example.cause_count { continue }
     @examples[cause] = example
   }
-}
-
-fn causes(invoice: Invoice, priced: Quote) -> List<Cause> {
-  spec is_renamed = is_rename(priced.charges, invoice)
-
-  claim every cause in result {
-    match cause {
-      :repriced(rule, old_price) => priced.charges.has(rule)
-        and old_price == invoice.price_of(rule.surcharge.name)
-        and old_price != rule.price
-        and (invoice.knows(rule.surcharge.name) or not is_renamed)
-      :dropped(surcharge, old_price) => invoice.lines.get(surcharge) == old_price
-        and every rule in priced.charges { rule.surcharge.name != surcharge }
-        and not is_renamed
-      :stopped(_) => false
-    }
-  }
-
-  claim every rule in priced.charges {
-    old_price = invoice.price_of(rule.surcharge.name)
-    rule.price == old_price
-      or (is_renamed and not invoice.knows(rule.surcharge.name))
-      or result.has(:repriced(rule, old_price))
-  }
-
-  claim every surcharge, old_price in invoice.lines {
-    priced.charges.any(rule => rule.surcharge.name == surcharge)
-      or is_renamed
-      or result.has(:dropped(surcharge, old_price))
-  }
-
-  is_even = renames_cancel_out(invoice, priced)
-  var found = List<Cause>()
-  for rule in priced.charges {
-    old_price = invoice.price_of(rule.surcharge.name)
-    if rule.price != old_price and (not is_even or invoice.knows(rule.surcharge.name)) {
-      found.push(:repriced(rule, old_price))
-    }
-  }
-
-  for surcharge, old_price in invoice.lines {
-    if not is_even and not priced.charges.any(rule => rule.surcharge.name == surcharge) {
-      found.push(:dropped(surcharge, old_price))
-    }
-  }
-
-  found
-}
-
-// The parcel pays as much under the table's new names as it did under those that are gone.
-fn renames_cancel_out(invoice: Invoice, priced: Quote) -> Bool {
-  claim result == is_rename(priced.charges, invoice)
-
-  var only_new: Money = 0, only_old: Money = 0
-  for rule in priced.charges {
-    if not invoice.knows(rule.surcharge.name) { only_new += rule.price }
-  }
-
-  for surcharge, old_price in invoice.lines {
-    if not priced.charges.any(rule => rule.surcharge.name == surcharge) { only_old += old_price }
-  }
-
-  only_new == only_old
 }

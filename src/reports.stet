@@ -2,7 +2,8 @@
 import printf
 import unicode
 import ./audit { Flaw }
-import ./comparison { Cause, Comparison, Example }
+import ./causes { Cause }
+import ./comparison { Comparison, Example }
 import ./conditions { describe, describe_in_full, number_text }
 import ./parcels { Parcel, Postcode }
 import ./quotes { Quote, Rule, Stop }
