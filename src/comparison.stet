@@ -5,7 +5,7 @@ import ./causes { Cause, explains, is_changed_by }
 import ./legacy { Invoice, Legacy }
 import ./money { Money }
 import ./parcels { Parcel, Postcode }
-import ./probes { Probes, are_in_same_old_bands, is_priced_alike, stands_in }
+import ./probes { Probes, are_alike, are_in_same_old_bands, is_priced_alike }
 import ./quotes { Rule, cents_for, is_stopped }
 import ./regions { Bound, Region, Shipment, has_bound, is_inside, meets }
 import ./zones { District, UnknownZone, Zone, was_asked_about, was_found_in, was_named }
@@ -205,48 +205,36 @@ pub fn compare(rules: [Rule]) -> Comparison {
     match district.zone {
       :unknown(why) =>
         comparison.unpriced.push(Unpriced { first: district.first, last: district.last, why })
-      :known(zone) => comparison.add_district(rules, probes, district, zone)
+      :known(zone) => comparison.add_district(probes, district, zone)
     }
   }
 
   comparison
 }
 
-fn Comparison.add_district(
-  edit self,
-  rules: [Rule],
-  probes: Probes,
-  district: District,
-  zone: Zone,
-) {
-  proved require probes.stand_in(rules)
+fn Comparison.add_district(edit self, probes: Probes, district: District, zone: Zone) {
+  spec rules = probes.rules
 
   claim are_new_ones_real(@examples, old @examples, rules, [district.first, district.last], zone)
   claim are_new_bounds_met(@reaches, old @reaches, rules, [district.first, district.last], zone)
   claim keeps_causes(@examples, old @examples) and keeps_reaches(@reaches, old @reaches)
-  claim if succeeds and probes.cover(rules) {
+  claim if succeeds and probes.miss_no_parcel() {
     every parcel: Parcel {
       was_compared(district.first, Shipment { zone, parcel }, rules, @examples, @reaches)
     }
   }
 
-  @add_postcode(rules, probes, district.first, zone)
-  if district.last != district.first { @add_postcode(rules, probes, district.last, zone) }
+  @add_postcode(probes, district.first, zone)
+  if district.last != district.first { @add_postcode(probes, district.last, zone) }
 }
 
-fn Comparison.add_postcode(
-  edit self,
-  rules: [Rule],
-  probes: Probes,
-  postcode: Postcode,
-  zone: Zone,
-) {
-  proved require probes.stand_in(rules)
+fn Comparison.add_postcode(edit self, probes: Probes, postcode: Postcode, zone: Zone) {
+  spec rules = probes.rules
 
   claim are_new_ones_real(@examples, old @examples, rules, [postcode], zone)
   claim are_new_bounds_met(@reaches, old @reaches, rules, [postcode], zone)
   claim keeps_causes(@examples, old @examples) and keeps_reaches(@reaches, old @reaches)
-  claim if succeeds and probes.cover(rules) {
+  claim if succeeds and probes.miss_no_parcel() {
     every parcel: Parcel {
       was_compared(postcode, Shipment { zone, parcel }, rules, @examples, @reaches)
     }
@@ -263,19 +251,18 @@ fn Comparison.add_postcode(
       }
     }
 
-    @add_batch(rules, probes, probes.weighing(grams), postcode, zone)
+    @add_batch(probes, probes.weighing(grams), postcode, zone)
   }
 }
 
 fn Comparison.add_batch(
   edit self,
-  rules: [Rule],
   probes: Probes,
   batch: [Parcel],
   postcode: Postcode,
   zone: Zone,
 ) {
-  proved require probes.stand_in(rules)
+  spec rules = probes.rules
 
   claim are_new_ones_real(@examples, old @examples, rules, [postcode], zone)
   claim are_new_bounds_met(@reaches, old @reaches, rules, [postcode], zone)
@@ -300,7 +287,7 @@ fn Comparison.add_batch(
       }
     }
 
-    @add(rules, probes, postcode, Shipment { zone, parcel: batch[at] }, invoice)
+    @add(probes, postcode, Shipment { zone, parcel: batch[at] }, invoice)
   }
 
   prove every parcel: Parcel {
@@ -317,13 +304,12 @@ fn Comparison.add_batch(
 
 fn Comparison.add(
   edit self,
-  rules: [Rule],
   probes: Probes,
   postcode: Postcode,
   shipment: Shipment,
   invoice: Invoice,
 ) {
-  proved require probes.stand_in(rules)
+  spec rules = probes.rules
 
   claim every cause, example in @examples {
     (old @examples).get(cause) == example
@@ -350,11 +336,11 @@ fn Comparison.add(
     }
   }
 
-  proof are_changed_alike(probes, rules, shipment, invoice)
+  proof are_changed_alike(probes, shipment, invoice)
 
   @tried += 1
   old_total = invoice.total()
-  priced = quotes.quote(rules, shipment) catch stop {
+  priced = quotes.quote(probes.rules, shipment) catch stop {
     @add_difference([:stopped(stop)], Example {
       postcode,
       shipment,

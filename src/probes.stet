@@ -31,23 +31,23 @@ pub spec fn are_in_same_old_bands(first: Parcel, second: Parcel) -> Bool {
     and is_same_band(old_thresholds(:size), first.size(), second.size())
 }
 
-// Neither the old code's thresholds nor any rule tells the probe from the parcel.
-pub spec fn stands_in(probe: Parcel, parcel: Parcel, rules: [Rule]) -> Bool {
+// Neither the old code's thresholds nor any rule tells the two parcels apart.
+pub spec fn are_alike(first: Parcel, second: Parcel, rules: [Rule]) -> Bool {
   opaque
 
-  claim if result { are_in_same_old_bands(probe, parcel) }
+  claim if result { are_in_same_old_bands(first, second) }
 
-  are_in_same_old_bands(probe, parcel) and every rule in rules {
+  are_in_same_old_bands(first, second) and every rule in rules {
     every zone: Zone {
-      is_inside(Shipment { zone, parcel: probe }, rule.region)
-        == is_inside(Shipment { zone, parcel }, rule.region)
+      is_inside(Shipment { zone, parcel: first }, rule.region)
+        == is_inside(Shipment { zone, parcel: second }, rule.region)
     }
   }
 }
 
-// A table treats a parcel just as it does the probe that stands in for it.
+// A table treats a parcel just as it does a probe that's like it.
 pub proof fn is_priced_alike(probe: Shipment, shipment: Shipment, rules: [Rule]) {
-  require probe.zone == shipment.zone, stands_in(probe.parcel, shipment.parcel, rules)
+  require probe.zone == shipment.zone, are_alike(probe.parcel, shipment.parcel, rules)
 
   claim charges_for(rules, probe) == charges_for(rules, shipment)
   claim is_stopped(rules, probe) == is_stopped(rules, shipment)
@@ -112,15 +112,23 @@ fn values_around(rules: [Rule], measure: Measure) -> List<Int> {
   within_limits.sorted()
 }
 
-// Each weight is to be tried with each shape. They're kept apart, since there may be millions.
-// The shapes are made from `lengths` and `sizes`.
+// The parcels to try on these rules: each weight with each shape. The two are kept apart, since
+// there may be millions of pairs. The shapes are made from `lengths` and `sizes`.
 pub type Probes {
+  pub readonly rules: List<Rule>,
   pub readonly weights: List<Int>,
   lengths: List<Int>,
   sizes: List<Int>,
   shapes: List<Parcel>,
 }
   claim @weights.is_sorted() and @lengths.is_sorted() and @sizes.is_sorted()
+
+  // What's found for a probe holds for each parcel that it's tried for.
+  claim every probe: Parcel {
+    every parcel: Parcel {
+      if @is_tried_for(probe, parcel) { are_alike(probe, parcel, @rules) }
+    }
+  }
 
 pub spec fn Probes.has(self, probe: Parcel) -> Bool {
   @weights.has(probe.grams) and @shapes.has(Parcel { ..probe, grams: 1 })
@@ -131,6 +139,7 @@ spec fn is_short_of_next(values: [Int], low: Int, high: Int) -> Bool {
   low <= high and every value in values { value <= low or high < value }
 }
 
+// A probe is tried in place of the parcels from itself to just short of the next values.
 pub spec fn Probes.is_tried_for(self, probe: Parcel, parcel: Parcel) -> Bool {
   opaque
   is_short_of_next(@weights, probe.grams, parcel.grams)
@@ -138,29 +147,19 @@ pub spec fn Probes.is_tried_for(self, probe: Parcel, parcel: Parcel) -> Bool {
     and is_short_of_next(@sizes, probe.size(), parcel.size())
 }
 
-// A probe is tried for every parcel, and stands in for all that it's tried for.
-pub spec fn Probes.cover(self, rules: [Rule]) -> Bool {
+pub spec fn Probes.miss_no_parcel(self) -> Bool {
   every parcel: Parcel {
     any probe: Parcel { @has(probe) and @is_tried_for(probe, parcel) }
-  } and @stand_in(rules)
-}
-
-pub spec fn Probes.stand_in(self, rules: [Rule]) -> Bool {
-  every probe: Parcel {
-    every parcel: Parcel {
-      if @is_tried_for(probe, parcel) { stands_in(probe, parcel, rules) }
-    }
   }
 }
 
 pub fn Probes.new(rules: [Rule]) -> Probes {
-  // Every parcel that the depot takes has a probe that stands in for it.
-  claim result.cover(rules)
+  claim result.rules == rules and result.miss_no_parcel()
 
   weights = values_around(rules, :weight)
   lengths = values_around(rules, :length)
   sizes = values_around(rules, :size)
-  probes = Probes { weights, lengths, sizes, shapes: shapes_of(lengths, sizes) }
+  probes = Probes { rules, weights, lengths, sizes, shapes: shapes_of(lengths, sizes) }
 
   // The probe for a parcel is the smallest one that reaches the start of each of its bands.
   prove every parcel: Parcel {

@@ -25,7 +25,7 @@ test "each threshold is tried at, just below and just above its number" {
 }
 
 // Returns the probe that's on the same side of all these regions' limits, and of the old code's.
-fn stand_in(parcel: Parcel, regions: [Region]) -> Parcel {
+fn probe_for(parcel: Parcel, regions: [Region]) -> Parcel {
   rules = regions.map(region => Rule {
     name: "",
     row: 2,
@@ -38,11 +38,11 @@ fn stand_in(parcel: Parcel, regions: [Region]) -> Parcel {
   probes = Probes(rules)
   grams = probes.weights.first_where(
     weight => is_in_same_band(rules, :weight, weight, parcel.grams)
-  ) else panic("no weight stands in for the parcel's")
+  ) else panic("no weight is in the parcel's band")
   probes.weighing(grams).first_where(probe => {
     is_in_same_band(rules, :length, probe.length(), parcel.length())
       and is_in_same_band(rules, :size, probe.size(), parcel.size())
-  }) else panic("no shape stands in for the parcel's")
+  }) else panic("no shape is in the parcel's bands")
 }
 
 fn is_in_same_band(rules: [Rule], measure: Measure, a: Int, b: Int) -> Bool {
@@ -56,7 +56,7 @@ test "every parcel has a probe that the table can't tell from it" (
   first: (Grams, Side, Side),
   second: (Grams, Side, Side),
 ) {
-  _ = stand_in(parcel, [first, second].map(((grams, length, third)) => Region {
+  _ = probe_for(parcel, [first, second].map(((grams, length, third)) => Region {
     weight: Span { from: grams, until: grams + 1 },
     length: Span { from: length, until: length + 1 },
     size: Span { from: 3 * third - 1, until: 3 * third + 1 },
@@ -65,7 +65,7 @@ test "every parcel has a probe that the table can't tell from it" (
 
 test "the old code can't tell a parcel from its probe either" (parcel: Parcel) {
   for postcode in ["1000", "3000", "7000", "8000"] {
-    invoices = Legacy.invoices(parcels.Postcode(postcode), [parcel, stand_in(parcel, [])])
+    invoices = Legacy.invoices(parcels.Postcode(postcode), [parcel, probe_for(parcel, [])])
     expect invoices[0] == invoices[1]
   }
 }

@@ -45,7 +45,7 @@ proof fn is_noticed_by_probe(
   invoice: Invoice,
   examples: Examples,
 ) {
-  require stands_in(probe, parcel, rules),
+  require are_alike(probe, parcel, rules),
     is_noticed(Shipment { zone, parcel: probe }, rules, invoice, examples)
 
   claim is_noticed(Shipment { zone, parcel }, rules, invoice, examples)
@@ -93,8 +93,8 @@ proof fn stays_reached(
   claim is_reached(shipment, rules, invoice, reaches)
 }
 
-proof fn are_changed_alike(probes: Probes, rules: [Rule], probe: Shipment, invoice: Invoice) {
-  require probes.stand_in(rules)
+proof fn are_changed_alike(probes: Probes, probe: Shipment, invoice: Invoice) {
+  spec rules = probes.rules
 
   claim every parcel: Parcel {
     every cause: Cause {
