@@ -3,13 +3,14 @@ import ./tariffs
 
 // Lists each cause, with its example's weight in grams, length, postal code and totals.
 fn differences(tariff: Str) -> List<Text> {
-  compare(tariffs.parse(tariff).rules).examples.map((cause, example) => {
+  compare(tariffs.parse(tariff).rules).findings.by_cause.map((cause, finding) => {
     name = match cause {
       :repriced(rule, _) => rule.name
       :dropped(surcharge, _) => "no {surcharge}"
       :stopped(stop) => if stop is :gap(_) { "gap" } else { "conflict" }
     }
 
+    example = finding.example
     parcel = example.shipment.parcel
     new_total = example.new_total.map(total => "{total}") else "none"
     "{name}: {parcel.grams} {parcel.length()} {example.postcode} {example.old_total} {new_total}"
@@ -25,15 +26,15 @@ test "a cent on any one rule is found, and put down to that rule" {
   expect rules.size == 16
   rules[at].price += 0.01
 
-  examples = compare(rules).examples
-  expect examples.any((cause, example) => {
+  found = compare(rules).findings.by_cause
+  expect found.any((cause, finding) => {
     cause is :repriced(rule, _)
       and rule == rules[at]
-      and example.new_total == example.old_total + 0.01
+      and finding.example.new_total == finding.example.old_total + 0.01
   })
 
   // S4 and S5 overlap, as do A3 and A4, so changing one of those makes a conflict too.
-  expect examples.size == if rules[at].name is "S4" | "S5" | "A3" | "A4" { 2 } else { 1 }
+  expect found.size == if rules[at].name is "S4" | "S5" | "A3" | "A4" { 2 } else { 1 }
 }
 
 test "a threshold that moves by a gram is found" {

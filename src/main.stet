@@ -188,7 +188,7 @@ fn compare(rules: [Rule]) -> Exit {
   // The table passes exactly when there's no example to show.
   claim if succeeds {
     any comparison.compare(used) returned found {
-      used == rules and (result == :ok) == found.examples.is_empty()
+      used == rules and (result == :ok) == found.findings.by_cause.is_empty()
     }
   }
 
@@ -203,7 +203,7 @@ fn compare(rules: [Rule]) -> Exit {
 
   compared = comparison.compare(rules)
   print(reports.differences(compared))
-  if compared.different == 0 { :ok } else { :found }
+  if compared.findings.different == 0 { :ok } else { :found }
 }
 
 // These are the lines that the table gives the scans. A baseline has only added its totals.

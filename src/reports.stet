@@ -3,8 +3,9 @@ import printf
 import unicode
 import ./audit { Flaw }
 import ./causes { Cause }
-import ./comparison { Comparison, Example }
+import ./comparison { Comparison }
 import ./conditions { describe, describe_in_full, number_text }
+import ./findings { Example }
 import ./parcels { Parcel, Postcode }
 import ./quotes { Quote, Rule, Stop }
 import ./regions { Shipment }
@@ -69,13 +70,12 @@ pub fn flaws(found: [Flaw]) -> Text {
 
 pub fn differences(compared: Comparison) -> Text {
   var report = ""
-  for cause, example in compared.examples {
+  for cause, finding in compared.findings.by_cause {
+    example = finding.example
     report += line(cause_text(cause))
     report += line("  example: {addressed(example.postcode, example.shipment)}")
     report += line("  {totals_text(example)}")
-    if compared.reaches.get(cause) is some(reach) {
-      report += line("  reach: {describe_in_full(reach)}")
-    }
+    if finding.reach is some(reach) { report += line("  reach: {describe_in_full(reach)}") }
   }
 
   for codes in compared.unpriced {
@@ -83,11 +83,12 @@ pub fn differences(compared: Comparison) -> Text {
   }
 
   tried = compared.tried.with_commas()
-  if compared.different == 0 {
+  different = compared.findings.different
+  if different == 0 {
     return report + line("All {tried} parcels tried have their old price.")
   }
 
-  report + line("Different: {compared.different.with_commas()} of the {tried} parcels tried.")
+  report + line("Different: {different.with_commas()} of the {tried} parcels tried.")
 }
 
 fn cause_text(cause: Cause) -> Text {
