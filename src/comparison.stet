@@ -10,6 +10,9 @@ import ./quotes { Rule, cents_for, is_stopped }
 import ./regions { Bound, Shipment, meets }
 import ./zones { District, UnknownZone, Zone, was_asked_about, was_found_in, was_named }
 
+data Destination { postcode: Postcode, zone: Zone }
+
+// Postal codes that no table can price.
 pub data Unpriced { first: Postcode, last: Postcode, why: UnknownZone }
 
 pub type Comparison {
@@ -96,11 +99,15 @@ spec fn was_compared(
   }
 }
 
+spec fn were_all_compared(postcode: Postcode, zone: Zone, rules: [Rule], found: Findings) -> Bool {
+  every parcel: Parcel {
+    was_compared(postcode, Shipment { zone, parcel }, rules, found)
+  }
+}
+
 spec fn was_zone_compared(zone: Zone, rules: [Rule], found: Findings) -> Bool {
   any postcode: Postcode {
-    was_found_in(postcode, zone) and every parcel: Parcel {
-      was_compared(postcode, Shipment { zone, parcel }, rules, found)
-    }
+    was_found_in(postcode, zone) and were_all_compared(postcode, zone, rules, found)
   }
 }
 
@@ -143,100 +150,88 @@ pub fn compare(rules: [Rule]) -> Comparison {
 
   probes = Probes(rules)
   districts = zones.districts()
-  var comparison = Comparison {}
-  for at, district in districts {
-    invariant every done in districts[..at] {
-      if done.zone is :known(zone) {
-        every parcel: Parcel {
-          was_compared(done.first, Shipment { zone, parcel }, rules, comparison.findings)
-        }
-      }
+  ends = ends_of(districts)
+  var comparison = Comparison { unpriced: districts.filter_map(district => as_unpriced(district)) }
+  for at, to in ends {
+    invariant every done in ends[..at] {
+      were_all_compared(done.postcode, done.zone, rules, comparison.findings)
     }
 
-    match district.zone {
-      :unknown(why) =>
-        comparison.unpriced.push(Unpriced { first: district.first, last: district.last, why })
-      :known(zone) => comparison.add_district(probes, district, zone)
-    }
+    comparison.try_destination(probes, to)
   }
 
   comparison
 }
 
-fn Comparison.add_district(edit self, probes: Probes, district: District, zone: Zone) {
-  spec rules = probes.rules
-
-  claim have_grown_truly(@findings, old @findings, rules, [district.first, district.last], zone)
-  claim if succeeds and probes.miss_no_parcel() {
-    every parcel: Parcel {
-      was_compared(district.first, Shipment { zone, parcel }, rules, @findings)
-    }
-  }
-
-  @add_postcode(probes, district.first, zone)
-  if district.last != district.first { @add_postcode(probes, district.last, zone) }
+fn as_unpriced(district: District) -> Unpriced? {
+  :unknown(why) = district.zone else return none
+  Unpriced { first: district.first, last: district.last, why }
 }
 
-fn Comparison.add_postcode(edit self, probes: Probes, postcode: Postcode, zone: Zone) {
-  spec rules = probes.rules
-
-  claim have_grown_truly(@findings, old @findings, rules, [postcode], zone)
-  claim if succeeds and probes.miss_no_parcel() {
-    every parcel: Parcel {
-      was_compared(postcode, Shipment { zone, parcel }, rules, @findings)
+// Returns the first and last postal code of each district whose zone is known.
+fn ends_of(districts: [District]) -> List<Destination> {
+  claim every to in result {
+    any district in districts {
+      district.zone == :known(to.zone)
+        and (to.postcode == district.first or to.postcode == district.last)
     }
   }
 
-  for at, grams in probes.weights {
+  claim every district in districts {
+    if district.zone is :known(zone) { result.has(Destination { postcode: district.first, zone }) }
+  }
+
+  var ends = List<Destination>()
+  for district in districts {
+    :known(zone) = district.zone else continue
+    ends.push(Destination { postcode: district.first, zone })
+    if district.last != district.first { ends.push(Destination { postcode: district.last, zone }) }
+  }
+
+  ends
+}
+
+// The old code is asked about one weight at a time, since there may be millions of probes.
+fn Comparison.try_destination(edit self, probes: Probes, to: Destination) {
+  spec rules = probes.rules
+
+  claim @findings.keep_all_of(old @findings)
+  claim are_additions_real(@findings, old @findings, rules, to)
+  claim if succeeds and probes.miss_no_parcel() {
+    were_all_compared(to.postcode, to.zone, rules, @findings)
+  }
+
+  zone = to.zone
+  for done, grams in probes.weights {
     invariant every parcel: Parcel {
       every probe: Parcel {
         if probes.has(probe)
-            and probes.weights[..at].has(probe.grams)
+            and probes.weights[..done].has(probe.grams)
             and probes.is_tried_for(probe, parcel) {
-          was_compared(postcode, Shipment { zone, parcel }, rules, @findings)
+          was_compared(to.postcode, Shipment { zone, parcel }, rules, @findings)
         }
       }
     }
 
-    @add_batch(probes, probes.weighing(grams), postcode, zone)
+    batch = probes.weighing(grams)
+    invoices = Legacy.invoices(to.postcode, batch)
+    spec earlier = @findings
+    for at, invoice in invoices {
+      invariant @findings.keep_all_of(earlier)
+      invariant every parcel: Parcel {
+        every i in 0..at {
+          if probes.is_tried_for(batch[i], parcel) {
+            is_noticed(Shipment { zone, parcel }, rules, invoices[i], @findings)
+          }
+        }
+      }
+
+      @try_probe(probes, to.postcode, Shipment { zone, parcel: batch[at] }, invoice)
+    }
   }
 }
 
-fn Comparison.add_batch(
-  edit self,
-  probes: Probes,
-  batch: [Parcel],
-  postcode: Postcode,
-  zone: Zone,
-) {
-  spec rules = probes.rules
-
-  claim have_grown_truly(@findings, old @findings, rules, [postcode], zone)
-  claim if succeeds {
-    every parcel: Parcel {
-      every probe in batch {
-        if probes.is_tried_for(probe, parcel) {
-          was_compared(postcode, Shipment { zone, parcel }, rules, @findings)
-        }
-      }
-    }
-  }
-
-  invoices = Legacy.invoices(postcode, batch)
-  for at, invoice in invoices {
-    invariant every parcel: Parcel {
-      every done in 0..at {
-        if probes.is_tried_for(batch[done], parcel) {
-          is_noticed(Shipment { zone, parcel }, rules, invoices[done], @findings)
-        }
-      }
-    }
-
-    @add(probes, postcode, Shipment { zone, parcel: batch[at] }, invoice)
-  }
-}
-
-fn Comparison.add(
+fn Comparison.try_probe(
   edit self,
   probes: Probes,
   postcode: Postcode,

@@ -1,33 +1,30 @@
 // Terms and lemmas that only the proofs in comparison.stet need.
 part of comparison
 
-// Nothing has been lost. Each new example is borne out, and each new bound of a reach is met, by a
-// parcel to one of these postal codes.
-spec fn have_grown_truly(
+// Each new example is borne out, and each new bound of a reach is met, by a parcel to here.
+spec fn are_additions_real(
   found: Findings,
   before: Findings,
   rules: [Rule],
-  postcodes: [Postcode],
-  zone: Zone,
+  to: Destination,
 ) -> Bool {
   are_examples_real = every cause, finding in found.by_cause {
     example = finding.example
     before.by_cause.get(cause)?.example == example
-      or (postcodes.has(example.postcode)
-        and example.shipment.zone == zone
+      or (example.postcode == to.postcode
+        and example.shipment.zone == to.zone
         and is_borne_out(cause, example, rules))
   }
 
   are_bounds_met = every cause: Cause {
     every bound: Bound {
       if found.is_bound_of(cause, bound) {
-        before.is_bound_of(cause, bound)
-          or any postcode in postcodes { was_met(bound, cause, rules, postcode, zone) }
+        before.is_bound_of(cause, bound) or was_met(bound, cause, rules, to.postcode, to.zone)
       }
     }
   }
 
-  found.keep_all_of(before) and are_examples_real and are_bounds_met
+  are_examples_real and are_bounds_met
 }
 
 proof fn stays_noticed(
