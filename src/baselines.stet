@@ -24,7 +24,7 @@ spec fn is_total_by(baseline: Baseline, billed: Billed, was: Money?) -> Bool {
 }
 
 // The line has gained its other total, if it's billed. Nothing else about it has changed.
-pub spec fn is_compared(line: Line, plain: Line, baseline: Baseline) -> Bool {
+pub spec fn gains_only_its_was(line: Line, plain: Line, baseline: Baseline) -> Bool {
   match plain.outcome {
     :held(_) => line == plain
     :billed(billed) => line.outcome is :billed(compared)
@@ -33,9 +33,9 @@ pub spec fn is_compared(line: Line, plain: Line, baseline: Baseline) -> Bool {
   }
 }
 
-pub fn compare(edit lines: [Line], baseline: Baseline) {
+pub fn fill_in_was(edit lines: [Line], baseline: Baseline) {
   claim if succeeds {
-    every at, line in lines { is_compared(line, (old lines)[at], baseline) }
+    every at, line in lines { gains_only_its_was(line, (old lines)[at], baseline) }
   }
 
   for edit line in lines {

@@ -6,7 +6,7 @@ const day: List<Str> = ["P1,Acme,8100,21,1x1x1", "P2,Acme,9950,1,1x1x1", "P3,Acm
 // Returns each billed parcel's other total and its change, once the island's price has been cut.
 fn changes(baseline: Baseline) -> List<(Money?, Money?)> {
   var lines = lines_of(day, edited("8.04", "7.54"))
-  compare(edit lines, baseline)
+  fill_in_was(edit lines, baseline)
   lines.filter_map(line => if line.outcome is :billed(billed) {
     (billed.was, billed.change())
   } else {

@@ -4,9 +4,9 @@ import glue
 import io
 import system
 import ./audit
-import ./baselines { Baseline, is_compared }
+import ./baselines { Baseline, gains_only_its_was }
 import ./billing { Line }
-import ./bills
+import ./bill_csv
 import ./comparison
 import ./manifests { Scan }
 import ./quotes { Rule, Stop, is_stopped }
@@ -214,7 +214,7 @@ spec fn are_lines_for(lines: [Line], tariff: Tariff, scans: [Scan], against: Bas
       and lines.size == plain.size
       and every at, line in lines {
         if against is some(baseline) {
-          is_compared(line, plain[at], baseline)
+          gains_only_its_was(line, plain[at], baseline)
         } else {
           line == plain[at]
         }
@@ -224,7 +224,7 @@ spec fn are_lines_for(lines: [Line], tariff: Tariff, scans: [Scan], against: Bas
 
 fn bill(tariff: Tariff, scans: [Scan], against: Baseline?) -> Exit {
   // The bill is made of these scans' lines and their sums, under this table's surcharges.
-  claim before bills.as_csv(surcharges, lines, sums, has_was) {
+  claim before bill_csv.format(surcharges, lines, sums, has_was) {
     identical(surcharges, tariff.surcharges)
       and are_lines_for(lines, tariff, scans, against)
       and has_was == (against is not none)
@@ -235,7 +235,7 @@ fn bill(tariff: Tariff, scans: [Scan], against: Baseline?) -> Exit {
 
   // It's printed in one piece, and not at all if the old code fails.
   claim before print(text) {
-    any bills.as_csv(_, _, _, _) returned written { text == written }
+    any bill_csv.format(_, _, _, _) returned written { text == written }
   }
 
   claim if succeeds { print.calls.size == 1 }
@@ -244,15 +244,15 @@ fn bill(tariff: Tariff, scans: [Scan], against: Baseline?) -> Exit {
   // No parcel stops the bill, and the exit code says whether any is held.
   claim if fails Failure(_) { print failed Failure }
   claim if succeeds {
-    any bills.as_csv(_, lines, _, _) returned _ {
+    any bill_csv.format(_, lines, _, _) returned _ {
       result == if lines.any(line => line.outcome is :held(_)) { Exit.held } else { Exit.ok }
     }
   }
 
   var lines = billing.lines(tariff, scans)
-  if against is some(baseline) { baselines.compare(edit lines, baseline) }
+  if against is some(baseline) { baselines.fill_in_was(edit lines, baseline) }
   sums = takings.add_up(lines, tariff.surcharges.size)
-  print(bills.as_csv(tariff.surcharges, lines, sums, is_compared: against is not none))
+  print(bill_csv.format(tariff.surcharges, lines, sums, has_was: against is not none))
   if sums.all.held == 0 { :ok } else { :held }
 }
 

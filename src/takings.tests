@@ -34,7 +34,7 @@ test "a sum may be more than any one price can" {
 test "a parcel that isn't compared adds to the total, but not to the change" {
   var lines = lines_of(["P1,Acme,8100,21,1x1x1", "P2,Acme,3000,50.5,1x1x1"])
   other = tariffs.parse(edited("over 50", "over 51").replace("8.04", "9.00"))
-  baselines.compare(edit lines, :other_table(other.rules))
+  baselines.fill_in_was(edit lines, :other_table(other.rules))
   sums = add_up(lines, 3).all
   expect sums.total == 37.54 and sums.was == 13.50 and sums.change == -0.96
   expect sums.billed == 2 and sums.compared == 1

@@ -1,5 +1,5 @@
 #!/usr/bin/env python3
-"""Holds the built program's bills, byte for byte, to a plain model of the ticket's rules.
+"""Holds the built program's bills, byte for byte, to a plain model of README.md and NOTES.md.
 
 The manifests are random and untidy. Most are small, so that names often clash, within a manifest
 and between them. One bill has the 200,000 rows of a large day, and another those of a month.

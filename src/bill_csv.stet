@@ -7,28 +7,23 @@ import ./reports
 import ./surcharges { Surcharge, total_name }
 import ./takings { Sums, Takings }
 
-pub fn as_csv(
-  surcharges: Set<Surcharge>,
-  lines: [Line],
-  takings: Takings,
-  is_compared: Bool,
-) -> Text {
+pub fn format(surcharges: Set<Surcharge>, lines: [Line], takings: Takings, has_was: Bool) -> Text {
   var headings = surcharges.map(surcharge => surcharge.name)
   headings.push(total_name)
-  if is_compared { headings.extend(["was", "change"]) }
+  if has_was { headings.extend(["was", "change"]) }
 
   var out = csv.Writer.for_programs(',', line_ending: :lf)
   write_row(edit out, ["line", "customer", "parcel", "rows"], headings, "why")
-  for line in lines { write_line(edit out, line, headings.size, is_compared) }
+  for line in lines { write_line(edit out, line, headings.size, has_was) }
   for customer, sums in takings.by_customer {
-    write_sums(edit out, "customer", customer, sums, is_compared)
+    write_sums(edit out, "customer", customer, sums, has_was)
   }
 
-  write_sums(edit out, "all", "", takings.all, is_compared)
+  write_sums(edit out, "all", "", takings.all, has_was)
   out.take_text()
 }
 
-fn write_line(edit out: csv.Writer, line: Line, amount_count: Size, is_compared: Bool) {
+fn write_line(edit out: csv.Writer, line: Line, amount_count: Size, has_was: Bool) {
   rows = line.rows.map(row => row_label(row)).join(" ")
   match line.outcome {
     :held(hold) => {
@@ -39,7 +34,7 @@ fn write_line(edit out: csv.Writer, line: Line, amount_count: Size, is_compared:
       var amounts = billed.charges.map(charge => "{charge.price}")
       amounts.push("{billed.total}")
       var why = billed.charges.map(charge => charge.rule_name).join("; ")
-      if is_compared {
+      if has_was {
         amounts.extend([amount_or_blank(billed.was), amount_or_blank(billed.change())])
         if billed.was is none { why += "; not compared" }
       }
@@ -49,11 +44,11 @@ fn write_line(edit out: csv.Writer, line: Line, amount_count: Size, is_compared:
   }
 }
 
-fn write_sums(edit out: csv.Writer, kind: Str, customer: Str, sums: Sums, is_compared: Bool) {
+fn write_sums(edit out: csv.Writer, kind: Str, customer: Str, sums: Sums, has_was: Bool) {
   var amounts = sums.charges.map(amount => "{amount}")
   amounts.push("{sums.total}")
   var why = "{sums.billed} billed; {sums.held} held"
-  if is_compared {
+  if has_was {
     amounts.extend(["{sums.was}", "{sums.change}"])
     if sums.compared < sums.billed { why += "; {sums.billed - sums.compared} not compared" }
   }
