@@ -1,7 +1,8 @@
 """The depot's old surcharge code, quirks and all.
 
-The decision table has to match it, so don't tidy its arithmetic. If a weight, length or size in
-`surcharges` changes, update `old_thresholds` in src/probes.stet.
+The decision table has to match it, so don't tidy its arithmetic. If a weight, a length, a size or
+a surcharge's name changes in `surcharges`, update `old_thresholds` or `old_surcharges`, which are
+both in src/old_tariff.stet. Then run test/old_bands.py, and build the program again.
 """
 
 

@@ -1,6 +1,7 @@
 // Works out why the table doesn't give one parcel the total on its old invoice.
 import ./legacy { Invoice }
 import ./money { Money, Price }
+import ./old_tariff { old_surcharges }
 import ./quotes { Quote, Rule, Stop, cents_for, charges_for, is_reason, is_stopped }
 import ./regions { Shipment }
 
@@ -10,8 +11,13 @@ pub type Cause =
   | dropped(surcharge: Text, old_price: Price)
   | stopped(Stop)
 
+// The old code has this surcharge, even if it's free for this parcel.
+fn is_old(surcharge: Str, invoice: Invoice) -> Bool {
+  old_surcharges.has(surcharge) or invoice.lines.has(surcharge)
+}
+
 spec fn cents_only_new(charges: [Rule], invoice: Invoice) -> Int {
-  charges.sum(rule => if invoice.knows(rule.surcharge.name) { 0 } else { rule.price.units })
+  charges.sum(rule => if is_old(rule.surcharge.name, invoice) { 0 } else { rule.price.units })
 }
 
 spec fn cents_only_old(charges: [Rule], lines: [MapEntry<Text, Price>]) -> Int {
@@ -37,7 +43,7 @@ pub spec fn explains(cause: Cause, rules: [Rule], shipment: Shipment, invoice: I
     :repriced(rule, old_price) => charges_for(rules, shipment).has(rule)
       and old_price == (invoice.lines.get(rule.surcharge.name) else 0)
       and old_price != rule.price
-      and (invoice.knows(rule.surcharge.name) or not is_renamed)
+      and (is_old(rule.surcharge.name, invoice) or not is_renamed)
     :dropped(surcharge, old_price) => invoice.lines.get(surcharge) == old_price
       and every rule in rules { rule.surcharge.name != surcharge }
       and not is_renamed
@@ -67,7 +73,7 @@ pub fn between(invoice: Invoice, priced: Quote) -> List<Cause> {
       :repriced(rule, old_price) => priced.charges.has(rule)
         and old_price == invoice.price_of(rule.surcharge.name)
         and old_price != rule.price
-        and (invoice.knows(rule.surcharge.name) or not is_renamed)
+        and (is_old(rule.surcharge.name, invoice) or not is_renamed)
       :dropped(surcharge, old_price) => invoice.lines.get(surcharge) == old_price
         and every rule in priced.charges { rule.surcharge.name != surcharge }
         and not is_renamed
@@ -78,7 +84,7 @@ pub fn between(invoice: Invoice, priced: Quote) -> List<Cause> {
   claim every rule in priced.charges {
     old_price = invoice.price_of(rule.surcharge.name)
     rule.price == old_price
-      or (is_renamed and not invoice.knows(rule.surcharge.name))
+      or (is_renamed and not is_old(rule.surcharge.name, invoice))
       or result.has(:repriced(rule, old_price))
   }
 
@@ -92,7 +98,7 @@ pub fn between(invoice: Invoice, priced: Quote) -> List<Cause> {
   var found = List<Cause>()
   for rule in priced.charges {
     old_price = invoice.price_of(rule.surcharge.name)
-    if rule.price != old_price and (not is_pure_rename or invoice.knows(rule.surcharge.name)) {
+    if rule.price != old_price and (not is_pure_rename or is_old(rule.surcharge.name, invoice)) {
       found.push(:repriced(rule, old_price))
     }
   }
@@ -112,7 +118,7 @@ fn renames_cancel_out(invoice: Invoice, priced: Quote) -> Bool {
 
   var only_new: Money = 0, only_old: Money = 0
   for rule in priced.charges {
-    if not invoice.knows(rule.surcharge.name) { only_new += rule.price }
+    if not is_old(rule.surcharge.name, invoice) { only_new += rule.price }
   }
 
   for surcharge, old_price in invoice.lines {

@@ -2,21 +2,11 @@
 //
 // Both give flat prices that only change at a threshold. So trying every combination of values
 // around the thresholds of both finds any difference between them.
+import ./old_tariff { old_thresholds }
 import ./parcels { Grams, Parcel }
 import ./quotes { Rule, Stop, charges_for, is_reason, is_stopped }
 import ./regions { Bound, Measure, Region, Shipment, has_bound, is_inside, meets }
 import ./zones { Zone }
-
-// Here a threshold is the first value of a new band. These are read from legacy/depot.py, and are
-// needed because an edit may take one out of the table. test/old_bands.py reads this list, and
-// checks that the old code has no others.
-fn old_thresholds(measure: Measure) -> List<Int> {
-  match measure {
-    :weight => [2001, 21_000, 31_500, 50_001]
-    :length => [61, 121, 200]
-    :size => [301]
-  }
-}
 
 // No threshold is between the two values.
 spec fn is_same_band(limits: [Int], first: Int, second: Int) -> Bool {

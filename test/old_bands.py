@@ -1,10 +1,10 @@
 #!/usr/bin/env python3
 """Checks what the proof of `compare` takes for granted about legacy/depot.py.
 
-That is, its prices depend only on a parcel's zone, and on which of the bands in src/probes.stet its
-weight, length and size are in. There are too many parcels to try, so the real `surcharges` is run
-on whole bands in place of numbers. It fails if it asks anything whose answer differs within a band.
-It also checks that src/legacy.stet lists just the surcharges that the old code has.
+That is, its prices depend only on a parcel's zone, and on which of the bands in src/old_tariff.stet
+its weight, length and size are in. There are too many parcels to try, so the real `surcharges` is
+run on whole bands in place of numbers. It fails if it asks anything whose answer differs within a
+band. It also checks that the same file lists just the surcharges that the old code has.
 """
 import itertools
 import operator
@@ -78,7 +78,7 @@ def number_list(file, pattern):
 [MAX_GRAMS] = number_list("parcels.stet", r"const max_grams = (\w+)")
 [MAX_SIDE] = number_list("parcels.stet", r"const max_side_cm = (\w+)")
 LIMITS = {"weight": (1, MAX_GRAMS), "length": (1, MAX_SIDE), "size": (3, 3 * MAX_SIDE)}
-THRESHOLDS = {name: number_list("probes.stet", rf":{name} => \[(.*)\]") for name in LIMITS}
+THRESHOLDS = {name: number_list("old_tariff.stet", rf":{name} => \[(.*)\]") for name in LIMITS}
 
 
 def bands(name, thresholds):
@@ -124,7 +124,7 @@ def expect_caught(slip, source, thresholds):
 
 
 charged = check(DEPOT, THRESHOLDS)
-names = re.search(r"const old_surcharges.*", (PROJECT / "src/legacy.stet").read_text())[0]
+names = re.search(r"const old_surcharges.*", (PROJECT / "src/old_tariff.stet").read_text())[0]
 assert charged == set(re.findall(r'"(.*?)"', names)), f"old_surcharges has to list {charged}"
 
 # The check has to fail if a threshold is left off the list, or if the old code gains a quirk.
