@@ -27,7 +27,7 @@ pub data Scan { row: Row, parcel: Text, customer: Text, reading: Reading }
 pub type Reader { parcels: Spellings, customers: Spellings }
 
 pub fn Reader.new() -> Reader {
-  Reader { parcels: Spellings(names.key), customers: Spellings(names.customer_key) }
+  Reader { parcels: Spellings(names.parcel_key), customers: Spellings(names.customer_key) }
 }
 
 pub fn Reader.parse(edit self, text: Str, manifest: Text? = none) -> List<Scan> {
@@ -38,7 +38,7 @@ fn Reader.read_scans(edit self, text: Str, manifest: Text?) -> List<Scan> {
   // A named reader would refuse other columns that share a name, and a blank row that's short.
   var reader = csv.reader(text, ',')
   header: List<Text> = if next_filled(edit reader) {
-    reader.row.map(name => names.key(name))
+    reader.row.map(name => names.heading_key(name))
   } else {
     []
   }

@@ -1,7 +1,6 @@
-// Says when two names are one surcharge. Names that look the same have to be, or a parcel would pay
-// under each of them.
+// A surcharge, under the name that names.stet evens out for it, and the names that are refused.
 import unicode
-import ./names { caseless }
+import ./names { as_seen }
 
 // A quote's last line has this in place of a surcharge's name.
 pub const total_name = "total"
@@ -13,67 +12,13 @@ pub Surcharge is Shown {
   fn text(self) -> Text { @name }
 }
 
-pub fn Surcharge.new(typed: Str) -> Surcharge { Surcharge { name: folded(visible_chars(typed)) } }
-
-// What a reader sees of a name: nothing of an invisible character, and one blank for any space.
-pub spec fn as_seen(typed: Str) -> [Char] {
-  typed.chars.remaining()
-    .filter(c => not unicode.is_default_ignorable(c))
-    .map(c => if c.is_space() { ' ' } else { c })
-}
+pub fn Surcharge.new(typed: Str) -> Surcharge { Surcharge { name: names.surcharge_key(typed) } }
 
 // No invisible character, and no kind of space, makes a second surcharge out of one.
 pub proof fn names_seen_alike_are_one(first: Str, second: Str) {
   require as_seen(first) == as_seen(second)
 
   claim Surcharge(first) == Surcharge(second)
-}
-
-fn visible_chars(typed: Str) -> List<Char> {
-  claim result == as_seen(typed)
-
-  var visible = List<Char>()
-  for c in typed.char_list() {
-    if unicode.is_default_ignorable(c) { continue }
-    visible.push(if c.is_space() { ' ' } else { c })
-  }
-
-  visible
-}
-
-// Evens out capitals, extra spaces, punctuation, and forms such as ligatures and wide letters.
-fn folded(chars: [Char]) -> Text {
-  // The marks are replaced on both sides of NFKC, which breaks some of them up and makes others.
-  key = caseless(unicode.nfkc(with_keyboard_marks(chars)))
-  with_keyboard_marks(key.char_list()).words().list().join(" ")
-}
-
-fn with_keyboard_marks(chars: [Char]) -> Text { Text.from_chars(chars.map(c => keyboard_form(c))) }
-
-// A spreadsheet curls quotes and lengthens hyphens as they're typed, and people use an accent key
-// for an apostrophe. test/marks.py checks these against the names that Unicode gives them.
-fn keyboard_form(c: Char) -> Char {
-  match c {
-    // Apostrophes, single quotes and primes
-    '\u{2b9}' | '\u{2bb}'..='\u{2bd}' | '\u{55a}' | '\u{5f3}' | '\u{7f4}' | '\u{7f5}' => '\''
-    '\u{2018}'..='\u{201b}' | '\u{2032}' | '\u{2035}' | '\u{2039}' | '\u{203a}' => '\''
-    '\u{275b}' | '\u{275c}' | '\u{275f}' | '\u{a78b}' | '\u{a78c}' => '\''
-
-    // Accents that stand alone
-    '`' | '\u{b4}' | '\u{2ca}' | '\u{2cb}' | '\u{384}' => '\''
-    '\u{1fbd}' | '\u{1fbf}' | '\u{1ffd}' | '\u{1ffe}' => '\''
-
-    // Double quotes and primes
-    '\u{ab}' | '\u{bb}' | '\u{2ba}' | '\u{2dd}' | '\u{2ee}' | '\u{5f4}' => '"'
-    '\u{201c}'..='\u{201f}' | '\u{2033}' | '\u{2036}' | '\u{275d}' | '\u{275e}' | '\u{2760}' => '"'
-    '\u{2e42}' | '\u{301d}'..='\u{301f}' | '\u{1f676}'..='\u{1f678}' => '"'
-
-    // Minus signs, and the dashes that Unicode doesn't class as dashes
-    '\u{2d7}' | '\u{2043}' | '\u{2053}' | '\u{2212}' | '\u{2796}' => '-'
-
-    '\u{2800}' => ' '  // This is the blank of braille.
-    else => if unicode.category(c) is :dash_punctuation { '-' } else { c }
-  }
 }
 
 // Spells the name so that a list reads it back as this surcharge. The wide semicolon doesn't divide
