@@ -13,7 +13,6 @@ import ./quotes { Rule, Stop, is_stopped }
 import ./regions { Shipment }
 import ./reports
 import ./requests { Request, is_requested, stops_request }
-import ./stray_marks
 import ./surcharges { total_name }
 import ./takings
 import ./tariffs { Tariff }
@@ -47,18 +46,8 @@ table Exit  | code: u8 {
 
 data Failure { exit: Exit, message: Text }
 
-// Every table and manifest comes through here, so none is read with rows hidden in a cell.
 fn read_input(file: cli.File) -> Text {
-  text = io.read_text(file.path()) catch e { fail Failure { exit: :bad_input, message: "{e}" } }
-  if stray_marks.first_row(text) is some(row) {
-    fail Failure {
-      exit: :bad_input,
-      message: "{file}: row {row}: a cell has a line break and four or more commas, "
-        + "so it may hide other rows. Look for a stray quotation mark",
-    }
-  }
-
-  text
+  io.read_text(file.path()) catch e { fail Failure { exit: :bad_input, message: "{e}" } }
 }
 
 fn read_table(file: cli.File) -> Tariff {

@@ -2,10 +2,10 @@
 import csv
 import unicode
 import ./conditions { Kilograms }
+import ./guarded_csv { HiddenRows, ManifestRows }
 import ./names { Spellings }
 import ./parcels { Postcode }
 import ./requests { Request, Sides, Weight }
-import ./stray_marks { has_line_break }
 
 pub type Column = parcel | customer | to | kg | cm
 
@@ -31,51 +31,35 @@ pub fn Reader.new() -> Reader {
 }
 
 pub fn Reader.parse(edit self, text: Str, manifest: Text? = none) -> List<Scan> {
-  @read_scans(text, manifest) catch csv.ParseError(e) { fail InvalidManifest { problem: "{e}" } }
+  @read_scans(text, manifest) catch e {
+    match e {
+      InvalidManifest(invalid) => fail invalid
+      csv.ParseError(_) | HiddenRows(_) => fail InvalidManifest { problem: "{e}" }
+    }
+  }
 }
 
 fn Reader.read_scans(edit self, text: Str, manifest: Text?) -> List<Scan> {
-  // A named reader would refuse other columns that share a name, and a blank row that's short.
-  var reader = csv.reader(text, ',')
-  header: List<Text> = if next_filled(edit reader) {
-    reader.row.map(name => names.heading_key(name))
-  } else {
-    []
-  }
-
-  places = places_in(header)
-  var scans = List<Scan>()
-  while next_filled(edit reader) {
-    // With a line break too, the row may be two scans that stray quotation marks have joined.
-    is_miscounted = reader.row.size != header.size
-    if is_miscounted and reader.row.any(cell => has_line_break(cell)) {
-      fail csv.ParseError { line: reader.line, kind: :wrong_cell_count }
-    }
-
-    [parcel, customer, to, kg, cm] = places.map(at => unicode.trim(reader.row.get(at) else ""))
-      else panic("each column has a place")
-    scans.push(Scan {
-      row: Row { manifest, number: reader.row_number },
-      parcel: @parcels.first(parcel),
-      customer: @customers.first(customer),
-      reading: if is_miscounted {
-        :bad(:cell_count)
-      } else {
-        read_cells(parcel, customer, to, kg, cm)
-      },
-    })
-  }
-
+  var rows = ManifestRows(text), scans = List<Scan>()
+  places = places_in(rows.header.map(name => names.heading_key(name)))
+  while rows.next() { scans.push(@read_scan(rows, places, manifest)) }
   scans
 }
 
-// Moves on to the next row that isn't blank, if there is one.
-fn next_filled(edit reader: csv.Reader) -> Bool {
-  while reader.next() {
-    if not reader.row.all(cell => names.is_blank(cell)) { return true }
+// Reads the row that `rows` is at.
+fn Reader.read_scan(edit self, rows: ManifestRows, places: [Int], manifest: Text?) -> Scan {
+  [parcel, customer, to, kg, cm] = places.map(at => unicode.trim(rows.reader.row.get(at) else ""))
+    else panic("each column has a place")
+  Scan {
+    row: Row { manifest, number: rows.reader.row_number },
+    parcel: @parcels.first(parcel),
+    customer: @customers.first(customer),
+    reading: if rows.is_miscounted() {
+      :bad(:cell_count)
+    } else {
+      read_cells(parcel, customer, to, kg, cm)
+    },
   }
-
-  false
 }
 
 // Returns where the header has each of the columns, in their own order.

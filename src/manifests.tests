@@ -94,6 +94,17 @@ test "such a row is refused if it has a line break, unless it's blank" {
   expect parse("{header}\"\n\",").is_empty()
 }
 
+test "a cell that may hide rows is reported first, then the header, and then such a row" {
+  (miscounted, hiding) = ("P1,\"Two\nlines\"\n", "\"\n,,,,\"\n")
+  expect parse("parcel\n{miscounted}{hiding}") fails InvalidManifest(e)
+    and e.problem.starts_with("row 3: a cell has a line break")
+  expect_refused("parcel,to,kg,cm\n{miscounted}", `the header lacks the column "customer"`)
+  expect_refused(
+    header + "\n".repeat(1000) + miscounted + "\"never closed",
+    "a row has a different number of cells than the header, on line 1002",
+  )
+}
+
 test "a last cell that's cut short but readable is trusted" {
   expect parse("parcel,customer,to,cm,kg\nP1,Acme,3000,1x1x1,51.")[0].reading is :good(request)
     and request.weight == 51

@@ -2,6 +2,7 @@
 import csv
 import unicode
 import ./conditions { parse_span, parse_zones }
+import ./guarded_csv { HiddenRows }
 import ./money { Money, Price }
 import ./quotes { Rule }
 import ./regions { Measure, Region, Span }
@@ -30,11 +31,16 @@ type ListRow { row: Int, surcharges: Set<Surcharge> }
   claim every surcharge in @surcharges { surcharge.name != total_name }
 
 pub fn parse(text: Str) -> Tariff {
-  read_tariff(text) catch csv.ParseError(e) { fail InvalidTable { problem: "{e}" } }
+  read_tariff(text) catch e {
+    match e {
+      InvalidTable(invalid) => fail invalid
+      csv.ParseError(_) | HiddenRows(_) => fail InvalidTable { problem: "{e}" }
+    }
+  }
 }
 
 fn read_tariff(text: Str) -> Tariff {
-  var reader = csv.named_reader(text, ',')
+  var reader = guarded_csv.table_reader(text)
   reader.rename_columns(name => unicode.name_key(name))
   check_header(reader.names)
 

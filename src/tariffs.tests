@@ -153,14 +153,33 @@ test "the row to add fits the table's columns, and names that have its separator
     == ["fuel, \"red\"", "toll; bridge"]
 }
 
-test "whatever the rules' surcharges are called, the row to add lists them" (typed: List<Text>) {
-  names = (typed + ["fuel"]).filter(name => Surcharge(name).problem() is none)
+fn rules_for(names: [Text]) -> Text {
   var text: Text = header
   for at, name in names {
     csv.add_exact_row(edit text, ["R{at}", name, "any", "any", "any", "any", "1", ""], ',')
   }
 
+  text
+}
+
+// A name that may hide rows is refused for that, so it's tried again on one line.
+fn expect_row_to_add_lists(names: [Text]) {
+  cells: List<Text> = names.map(name => {
+    if name.count(",") < 4 or not (name.has('\n') or name.has('\r')) { return name }
+    expect problem(rules_for([name])).starts_with("row 2: a cell has a line break")
+    name.replace("\n", " ").replace("\r", " ")
+  })
+
+  text = rules_for(cells)
   expect parse(text + row_to_add(text)).surcharges == Set.of(names.map(name => Surcharge(name)))
+}
+
+test "whatever the rules' surcharges are called, the row to add lists them" (typed: List<Text>) {
+  expect_row_to_add_lists((typed + ["fuel"]).filter(name => Surcharge(name).problem() is none))
+}
+
+test "so it does for names with commas and line breaks" {
+  expect_row_to_add_lists([",,,,\n", "a,,,\nb", "a,,,,b"])
 }
 
 test "a damaged table is read or refused, without a panic" (position: u16, new_byte: u8?) {
