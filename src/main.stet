@@ -5,9 +5,10 @@ import io
 import system
 import ./audit
 import ./baselines { Baseline, gains_only_its_was }
-import ./billing { Line }
 import ./bill_csv
+import ./billing { Line }
 import ./comparison
+import ./inputs { BadInput, read_baseline, read_manifests, read_table }
 import ./manifests { Scan }
 import ./quotes { Rule, Stop, is_stopped }
 import ./regions { Shipment }
@@ -45,53 +46,6 @@ table Exit  | code: u8 {
 }
 
 data Failure { exit: Exit, message: Text }
-
-fn read_input(file: cli.File) -> Text {
-  io.read_text(file.path()) catch e { fail Failure { exit: :bad_input, message: "{e}" } }
-}
-
-fn read_table(file: cli.File) -> Tariff {
-  text = read_input(file)
-  tariffs.parse(text) catch e {
-    fail Failure { exit: :bad_input, message: "{file}: {e.problem}" }
-  }
-}
-
-// The scans make one list, so that a parcel in two manifests is still billed once.
-fn read_manifests(files: [cli.File]) -> List<Scan> {
-  // No manifest is left out, nor any of its scans, and no other scan is added.
-  claim if succeeds {
-    every file in files {
-      any read_manifest(file: named) returned read {
-        named == file and every scan in read { result.has(scan) }
-      }
-    }
-  }
-
-  claim if succeeds {
-    every scan in result {
-      any read_manifest(file: named) returned read { files.has(named) and read.has(scan) }
-    }
-  }
-
-  var reader = manifests.Reader(), scans = List<Scan>()
-  for file in files {
-    scans.append(read_manifest(edit reader, file, is_named: files.size > 1))
-  }
-
-  scans
-}
-
-fn read_manifest(edit reader: manifests.Reader, file: cli.File, is_named: Bool) -> List<Scan> {
-  text = read_input(file)
-  reader.parse(text, if is_named { file.text() } else { none }) catch e {
-    fail Failure { exit: :bad_input, message: "{file}: {e.problem}" }
-  }
-}
-
-fn read_baseline(file: cli.File) -> Baseline {
-  if file.text() == "old" { :old_code } else { :other_table(read_table(file).rules) }
-}
 
 fn print(text: Str) {
   claim if succeeds { io.printed() == text.bytes }
@@ -295,6 +249,7 @@ fn main() -> u8 {
   exit = run(command) catch e {
     failure = match e {
       Failure(known) => known
+      BadInput(bad) => Failure { exit: :bad_input, message: bad.message }
       glue.LibraryError(error) => Failure {
         exit: :broken,
         message: "the old code failed: {error.message}",
