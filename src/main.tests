@@ -4,11 +4,21 @@ import ./legacy { Legacy }
 import ./parcels { Parcel, Postcode }
 import ./samples { edited, header, manifest_of, supplied, table_of, without_rules_for }
 
-// Runs a command line, with this table in t.csv.
-fn expect_run(tariff: Str, arguments: Str, expected: CommandResult) {
+// Runs a command line, with the table in t.csv, any manifest in m.csv, and these other files.
+fn run_main(
+  arguments: Str,
+  tariff: Str = supplied(),
+  manifest: Str? = none,
+  files: [(Str, Str)] = [],
+) -> CommandResult {
+  var answer: CommandResult? = none
   scenarios.run(main, autostart: false, files: [("t.csv", tariff)], () => {
-    expect run_command(arguments) == expected
+    if manifest is some(text) { scenarios.write_file("m.csv", text) }
+    for (name, text) in files { scenarios.write_file(name, text) }
+    answer = run_command(arguments)
   })
+
+  answer else panic("the command was run")
 }
 
 fn printed(exit_code: u8, lines: Str) -> CommandResult {
@@ -22,23 +32,23 @@ fn refused(exit_code: u8, message: Str) -> CommandResult {
 const heavy_parcel = "quote t.csv --to 8100 --kg 21.5 --cm 40x130x30"
 
 test "a quote shows the rule behind each charge" with scenarios {
-  expect_run(supplied(), heavy_parcel, printed(0, """
+  expect run_main(heavy_parcel) == printed(0, """
     21.5 kg, 40x130x30 cm to 8100 (island): length 130 cm, size 200 cm
     weight   4.50  W3 (row 4)   Heavy [zone mainland or remote or island, weight from 21 under 31.5 kg]
     size     6.00  S2 (row 8)   Too long for the belt [weight under 31.5 kg, length over 120 under 200 cm, size up to 300 cm]
     area     8.04  A6 (row 17)  Ferry for a heavy parcel [zone island, weight from 21 kg]
     total   18.54
-    """))
+    """)
 }
 
 test "the largest parcel fits two oversize rules, and pays once" with scenarios {
-  expect_run(supplied(), "quote t.csv --to 3000 --kg 70 --cm 270x270x270", printed(0, """
+  expect run_main("quote t.csv --to 3000 --kg 70 --cm 270x270x270") == printed(0, """
     70 kg, 270x270x270 cm to 3000 (mainland): length 270 cm, size 810 cm
     weight  25.00  W5 (row 6)   Needs a tail lift [weight over 50 kg]
     size    18.00  S4 (row 10)  Oversize by length [length from 200 cm]
     area     0.00  A1 (row 12)  Standard area [zone local or mainland]
     total   43.00
-    """))
+    """)
 }
 
 test "a quote is for the parcel that was asked for, at its old price" (parcel: Parcel)
@@ -51,28 +61,26 @@ test "a quote is for the parcel that was asked for, at its old price" (parcel: P
   size = parcel.a + parcel.b + parcel.c
   invoice = Legacy.invoices(Postcode(postcode), [parcel])[0]
 
-  scenarios.run(main, autostart: false, files: [("t.csv", supplied())], () => {
-    answer = run_command("quote t.csv --to {postcode} --kg {kg} --cm {cm}")
-    lines = answer.stdout.lines()
-    expect answer.exit_code == 0
-    expect lines[0] == "{kg} kg, {cm} cm to {postcode} ({zone}): length {length} cm, size {size} cm"
-    expect lines[1..].map(line => line.words().list()[..2].join(" ")) == [
-      "weight {invoice.price_of("weight")}",
-      "size {invoice.price_of("size")}",
-      "area {invoice.price_of("area")}",
-      "total {invoice.total()}",
-    ]
-  })
+  answer = run_main("quote t.csv --to {postcode} --kg {kg} --cm {cm}")
+  lines = answer.stdout.lines()
+  expect answer.exit_code == 0
+  expect lines[0] == "{kg} kg, {cm} cm to {postcode} ({zone}): length {length} cm, size {size} cm"
+  expect lines[1..].map(line => line.words().list()[..2].join(" ")) == [
+    "weight {invoice.price_of("weight")}",
+    "size {invoice.price_of("size")}",
+    "area {invoice.price_of("area")}",
+    "total {invoice.total()}",
+  ]
 }
 
 test "a surcharge isn't paid twice for a no-break space in its name" with scenarios {
   tariff =
     table_of("fuel levy", "A,fuel levy,any,any,any,any,1,\nB,fuel\u{a0}levy,any,any,any,any,1,")
-  expect_run(tariff, heavy_parcel, printed(0, """
+  expect run_main(heavy_parcel, tariff) == printed(0, """
     21.5 kg, 40x130x30 cm to 8100 (island): length 130 cm, size 200 cm
     fuel levy  1.00  A (row 2)  [any parcel]
     total      1.00
-    """))
+    """)
 }
 
 test "a surcharge isn't paid twice for the kind of apostrophe in its name" with scenarios {
@@ -81,58 +89,43 @@ test "a surcharge isn't paid twice for the kind of apostrophe in its name" with 
     "driver's help",
     "A,driver's help,any,any,any,any,1,\nB,driver{mark}s help,any,any,any,any,1,",
   )
-  expect_run(tariff, heavy_parcel, printed(0, """
+  expect run_main(heavy_parcel, tariff) == printed(0, """
     21.5 kg, 40x130x30 cm to 8100 (island): length 130 cm, size 200 cm
     driver's help  1.00  A (row 2)  [any parcel]
     total          1.00
-    """))
+    """)
 }
 
 test "a surcharge isn't paid twice for being in Turkish capitals" with scenarios {
   (small, capitals) = each(("kıyı", "KIYI"), ("iade", "İADE"))
   tariff = table_of(small, "A,{small},any,any,any,any,1,\nB,{capitals},any,any,any,any,1,")
-  scenarios.run(main, autostart: false, files: [("t.csv", tariff)], () => {
-    expect run_command(heavy_parcel).stdout.ends_with("\ntotal  1.00\n")
-  })
+  expect run_main(heavy_parcel, tariff).stdout.ends_with("\ntotal  1.00\n")
 }
 
 test "an unknown zone stops the quote" with scenarios {
   (postcode, why) = each(("9900", "the unknown zone \"FIELDPOST\""), ("0042", "no zone"))
-  expect_run(
-    supplied(),
-    "quote t.csv --to {postcode} --kg 1 --cm 10x10x10",
-    refused(1, "no quote: the old lookup gives {why} for {postcode}"),
-  )
+  expect run_main("quote t.csv --to {postcode} --kg 1 --cm 10x10x10")
+    == refused(1, "no quote: the old lookup gives {why} for {postcode}")
 }
 
 test "a conflict stops the quote, up to its last gram" with scenarios {
-  expect_run(
-    edited("island,under 21", "island,under 22"),
-    each(heavy_parcel, "quote t.csv --to 8100 --kg 21.999 --cm 10x10x10"),
-    refused(
-      1,
-      "no quote: two rules for the area surcharge conflict: "
-        + "A5 (row 16) charges 7.00, and A6 (row 17) charges 8.04",
-    ),
+  arguments = each(heavy_parcel, "quote t.csv --to 8100 --kg 21.999 --cm 10x10x10")
+  expect run_main(arguments, edited("island,under 21", "island,under 22")) == refused(
+    1,
+    "no quote: two rules for the area surcharge conflict: "
+      + "A5 (row 16) charges 7.00, and A6 (row 17) charges 8.04",
   )
 }
 
 test "a gap stops the quote" with scenarios {
-  expect_run(
-    edited("island,from 21,", "island,from 22,"),
-    heavy_parcel,
-    refused(1, "no quote: no rule for the area surcharge fits"),
-  )
+  expect run_main(heavy_parcel, edited("island,from 21,", "island,from 22,"))
+    == refused(1, "no quote: no rule for the area surcharge fits")
 }
 
 test "a table that can't be read is refused" with scenarios {
-  expect_run(
-    edited("over 50", "over 500"),
-    heavy_parcel,
-    refused(
-      2,
-      "t.csv: row 6, weight_kg: \"500\" isn't a number with up to three decimals from 0 to 70 kg",
-    ),
+  expect run_main(heavy_parcel, edited("over 50", "over 500")) == refused(
+    2,
+    "t.csv: row 6, weight_kg: \"500\" isn't a number with up to three decimals from 0 to 70 kg",
   )
 }
 
@@ -140,7 +133,9 @@ const commands: List<Text> = [heavy_parcel, "check t.csv", "compare t.csv", "bil
 
 // Every command has to refuse the table, and print nothing else.
 fn expect_refused(tariff: Str, problem: Str) {
-  for command in commands { expect_run(tariff, command, refused(2, "t.csv: {problem}")) }
+  for command in commands {
+    expect run_main(command, tariff) == refused(2, "t.csv: {problem}")
+  }
 }
 
 test "a table with no list is refused, with the row to add" with scenarios {
@@ -157,7 +152,8 @@ test "a surcharge that's listed twice is refused" with scenarios {
 test "a mistyped surcharge is refused, and isn't charged beside the real one" with scenarios {
   tariff = edited("A3,area", "A3,aera")
   problem = "row 14, surcharge: \"aera\" isn't listed. Row 18 lists weight; size; area"
-  expect_run(tariff, "quote t.csv --to 7000 --kg 3 --cm 70x10x10", refused(2, "t.csv: {problem}"))
+  expect run_main("quote t.csv --to 7000 --kg 3 --cm 70x10x10", tariff)
+    == refused(2, "t.csv: {problem}")
   expect_refused(tariff, problem)
 }
 
@@ -192,21 +188,14 @@ test "a quote has a line for each listed surcharge and one total, or the table i
 
   used = Set.of(in_rules).map(name => "{name.name}")
   is_right = listed.sorted() == used.sorted() and not listed.is_empty() and not listed.has("total")
-  scenarios.run(
-    main,
-    autostart: false,
-    files: [("t.csv", table_of(listed.join(";"), rows))],
-    () => {
-      answer = run_command(heavy_parcel)
-      if is_right {
-        expect answer.exit_code == 0
-        expect answer.stdout.lines()[1..].map(line => line.words().list()[..2].join(" "))
-          == used.map(name => "{name} 1.00") + ["total {used.size}.00"]
-      } else {
-        expect answer.exit_code == 2 and answer.stdout == ""
-      }
-    },
-  )
+  answer = run_main(heavy_parcel, table_of(listed.join(";"), rows))
+  if is_right {
+    expect answer.exit_code == 0
+    expect answer.stdout.lines()[1..].map(line => line.words().list()[..2].join(" "))
+      == used.map(name => "{name} 1.00") + ["total {used.size}.00"]
+  } else {
+    expect answer.exit_code == 2 and answer.stdout == ""
+  }
 }
 
 test "the list's place and order don't change a quote's lines" with scenarios {
@@ -214,14 +203,14 @@ test "the list's place and order don't change a quote's lines" with scenarios {
     + "Surcharges,Road  Toll;AREA ; size;weight,,,,,,Agreed for this year\n"
     + supplied().lines()[1..17].join("\n")
     + "\nT1,road toll,any,any,any,any,0.40,Motorway toll\n"
-  expect_run(tariff, "quote t.csv --to 8100 --kg 21 --cm 130x40x30", printed(0, """
+  expect run_main("quote t.csv --to 8100 --kg 21 --cm 130x40x30", tariff) == printed(0, """
     21 kg, 130x40x30 cm to 8100 (island): length 130 cm, size 200 cm
     weight      4.50  W3 (row 5)   Heavy [zone mainland or remote or island, weight from 21 under 31.5 kg]
     size        6.00  S2 (row 9)   Too long for the belt [weight under 31.5 kg, length over 120 under 200 cm, size up to 300 cm]
     area        8.04  A6 (row 18)  Ferry for a heavy parcel [zone island, weight from 21 kg]
     road toll   0.40  T1 (row 19)  Motorway toll [any parcel]
     total      18.94
-    """))
+    """)
 }
 
 test "a parcel that the depot doesn't take is refused" with scenarios {
@@ -235,23 +224,21 @@ test "a parcel that the depot doesn't take is refused" with scenarios {
     ("--to", "8100", "810"),
     ("--to", "8100", "+810"),
   )
-  scenarios.run(main, autostart: false, files: [("t.csv", supplied())], () => {
-    answer = run_command(heavy_parcel.replace(before, after))
-    expect answer.exit_code == 2 and answer.stdout == "" and answer.stderr.contains(option)
-  })
+  answer = run_main(heavy_parcel.replace(before, after))
+  expect answer.exit_code == 2 and answer.stdout == "" and answer.stderr.contains(option)
 }
 
 test "an error in the old code is reported as that" with scenarios {
   Legacy.zone_for.answer_next(glue.LibraryError { message: "KeyError" })
-  expect_run(supplied(), heavy_parcel, refused(3, "the old code failed: KeyError"))
+  expect run_main(heavy_parcel) == refused(3, "the old code failed: KeyError")
 }
 
 test "check passes the supplied table" with scenarios {
-  expect_run(supplied(), "check t.csv", printed(0, "No gaps or conflicts."))
+  expect run_main("check t.csv") == printed(0, "No gaps or conflicts.")
 }
 
 test "check shows where each flaw is, with a parcel" with scenarios {
-  expect_run(edited("31.5 up to 50", "32 up to 55"), "check t.csv", printed(1, """
+  expect run_main("check t.csv", edited("31.5 up to 50", "32 up to 55")) == printed(1, """
     Gap: no rule for the weight surcharge fits
       where: weight from 31.5 under 32 kg
       example: 31.5 kg, 1x1x1 cm, zone local
@@ -259,12 +246,12 @@ test "check shows where each flaw is, with a parcel" with scenarios {
       where: weight over 50 up to 55 kg
       example: 50.001 kg, 1x1x1 cm, zone local
     1 gap and 1 conflict.
-    """))
+    """)
 }
 
 test "check names the zone, and each measure that limits a flaw" with scenarios {
   tariff = edited("remote,over 2", "remote,over 3").replace("island,under 21", "island,under 22")
-  expect_run(tariff, "check t.csv", printed(1, """
+  expect run_main("check t.csv", tariff) == printed(1, """
     Gap: no rule for the area surcharge fits
       where: zone remote, weight over 2 up to 3 kg, length up to 60 cm
       example: 2.001 kg, 1x1x1 cm, zone remote
@@ -272,17 +259,17 @@ test "check names the zone, and each measure that limits a flaw" with scenarios 
       where: zone island, weight from 21 under 22 kg
       example: 21 kg, 1x1x1 cm, zone island
     1 gap and 1 conflict.
-    """))
+    """)
 }
 
 test "check sees a conflict behind an invisible character" with scenarios {
   tariff = table_of("area", "A,area,any,any,any,any,1,\nB,area\u{200b},any,any,any,any,2,")
-  expect_run(tariff, "check t.csv", printed(1, """
+  expect run_main("check t.csv", tariff) == printed(1, """
     Conflict: two rules for the area surcharge conflict: A (row 2) charges 1.00, and B (row 3) charges 2.00
       where: any parcel
       example: 0.001 kg, 1x1x1 cm, zone local
     0 gaps and 1 conflict.
-    """))
+    """)
 }
 
 const not_compared = """
@@ -293,40 +280,37 @@ const not_compared = """
 const every_zone = "zone local or mainland or remote or island"
 
 test "compare passes the supplied table, and says what it left out" with scenarios {
-  expect_run(
-    supplied(),
-    "compare t.csv",
-    printed(0, "{not_compared}\nAll 21,080 parcels tried have their old price."),
-  )
+  expect run_main("compare t.csv")
+    == printed(0, "{not_compared}\nAll 21,080 parcels tried have their old price.")
 }
 
 test "compare shows an edited price with a parcel and both totals" with scenarios {
-  expect_run(edited("8.04", "8.05"), "compare t.csv", printed(1, """
+  expect run_main("compare t.csv", edited("8.04", "8.05")) == printed(1, """
     Changed: A6 (row 17) charges 8.05 for area, where the old code charged 8.04
       example: 21 kg, 1x1x1 cm to 8000 (island)
       old total 12.54, new total 12.55
       reach: zone island, weight 21 to 70 kg, length 1 to 270 cm, size 3 to 810 cm
     {not_compared}
     Different: 1,488 of the 21,080 parcels tried.
-    """))
+    """)
 }
 
 test "compare shows a slip behind an edit to the same rule" with scenarios {
   tariff = edited("up to 2,up to 60", "up to 20,up to 65")
     .replace("over 2,", "over 20,")
     .replace("over 60", "over 65")
-  expect_run(tariff, "compare t.csv", printed(1, """
+  expect run_main("compare t.csv", tariff) == printed(1, """
     Changed: A2 (row 13) charges 0.00 for area, where the old code charged 3.50
       example: 0.001 kg, 61x1x1 cm to 4417 (remote)
       old total 3.50, new total 0.00
       reach: zone remote, weight 0.001 to 20 kg, length 1 to 65 cm, size 3 to 195 cm
     {not_compared}
     Different: 240 of the 26,928 parcels tried.
-    """))
+    """)
 }
 
 test "a reach ends where real parcels do, and not where its rule does" with scenarios {
-  expect_run(edited("18.00", "19.00"), "compare t.csv", printed(1, """
+  expect run_main("compare t.csv", edited("18.00", "19.00")) == printed(1, """
     Changed: S5 (row 11) charges 19.00 for size, where the old code charged 18.00
       example: 0.001 kg, 101x100x100 cm to 1000 (local)
       old total 18.00, new total 19.00
@@ -337,53 +321,52 @@ test "a reach ends where real parcels do, and not where its rule does" with scen
       reach: {every_zone}, weight 0.001 to 70 kg, length 200 to 270 cm, size 202 to 810 cm
     {not_compared}
     Different: 12,240 of the 21,080 parcels tried.
-    """))
+    """)
 }
 
 test "a reach of one gram still has both numbers" with scenarios {
   tariff = edited("up to 50", "under 50").replace("over 50", "from 50")
-  scenarios.run(main, autostart: false, files: [("t.csv", tariff)], () => {
-    expect run_command("compare t.csv").stdout.lines()[3]
-      == "  reach: {every_zone}, weight 50 to 50 kg, length 1 to 270 cm, size 3 to 810 cm"
-  })
+  expect run_main("compare t.csv", tariff).stdout.lines()[3]
+    == "  reach: {every_zone}, weight 50 to 50 kg, length 1 to 270 cm, size 3 to 810 cm"
 }
 
 test "compare doesn't blame a rename for another edit" with scenarios {
   tariff = edited("12.00", "12.50").replace("area,", "distance,")
-  expect_run(tariff, "compare t.csv", printed(1, """
+  expect run_main("compare t.csv", tariff) == printed(1, """
     Changed: W4 (row 5) charges 12.50 for weight, where the old code charged 12.00
       example: 31.5 kg, 1x1x1 cm to 1000 (local)
       old total 12.00, new total 12.50
       reach: {every_zone}, weight 31.5 to 50 kg, length 1 to 270 cm, size 3 to 810 cm
     {not_compared}
     Different: 4,216 of the 21,080 parcels tried.
-    """))
+    """)
 }
 
 test "compare doesn't blame a rename for a charge that used to be free" with scenarios {
   tariff = edited("0.00,Standard weight", "0.50,Standard weight").replace("area,", "distance,")
-  expect_run(tariff, "compare t.csv", printed(1, """
+  expect run_main("compare t.csv", tariff) == printed(1, """
     Changed: W1 (row 2) charges 0.50 for weight, where the old code charged 0.00
       example: 0.001 kg, 1x1x1 cm to 1000 (local)
       old total 0.00, new total 0.50
       reach: {every_zone}, weight 0.001 to 20.999 kg, length 1 to 270 cm, size 3 to 810 cm
     {not_compared}
     Different: 8,432 of the 21,080 parcels tried.
-    """))
+    """)
 }
 
 test "compare counts a gap as a difference, and gives it no reach" with scenarios {
-  expect_run(edited("over 50", "over 51"), "compare t.csv", printed(1, """
+  expect run_main("compare t.csv", edited("over 50", "over 51")) == printed(1, """
     Stopped: no rule for the weight surcharge fits
       example: 50.001 kg, 1x1x1 cm to 1000 (local)
       old total 25.00, and now no quote
     {not_compared}
     Different: 4,216 of the 25,296 parcels tried.
-    """))
+    """)
 }
 
 test "compare shows a surcharge that's dropped from both the rules and the list" with scenarios {
-  expect_run(without_rules_for("area").replace("; area", ""), "compare t.csv", printed(1, """
+  answer = run_main("compare t.csv", without_rules_for("area").replace("; area", ""))
+  expect answer == printed(1, """
     Changed: the table has no area surcharge, where the old code charged 3.50
       example: 0.001 kg, 100x100x99 cm to 4417 (remote)
       old total 3.50, new total 0.00
@@ -398,12 +381,12 @@ test "compare shows a surcharge that's dropped from both the rules and the list"
       reach: zone island, weight 21 to 70 kg, length 1 to 270 cm, size 3 to 810 cm
     {not_compared}
     Different: 8,600 of the 21,080 parcels tried.
-    """))
+    """)
 }
 
 test "compare shows a surcharge that's gone, and a parcel with no quote" with scenarios {
   rows = without_rules_for("size").replace("; size", "").replace("over 50", "over 51")
-  expect_run(rows, "compare t.csv", printed(1, """
+  expect run_main("compare t.csv", rows) == printed(1, """
     Changed: the table has no size surcharge, where the old code charged 18.00
       example: 0.001 kg, 101x100x100 cm to 1000 (local)
       old total 18.00, new total 0.00
@@ -417,14 +400,7 @@ test "compare shows a surcharge that's gone, and a parcel with no quote" with sc
       old total 25.00, and now no quote
     {not_compared}
     Different: 18,904 of the 25,296 parcels tried.
-    """))
-}
-
-// Runs `bill`, with the table in t.csv and the manifest in m.csv.
-fn expect_bill(tariff: Str, manifest: Str, expected: CommandResult) {
-  scenarios.run(main, autostart: false, files: [("t.csv", tariff), ("m.csv", manifest)], () => {
-    expect run_command("bill t.csv m.csv") == expected
-  })
+    """)
 }
 
 test "a bill has each parcel once, and then the sums" with scenarios {
@@ -437,7 +413,7 @@ test "a bill has each parcel once, and then the sums" with scenarios {
     08:09,2.50,acme, p1 ,20x210x20,8100
     08:12,3,"bolt,  nut and co",P4,70x10x10,4417
     """
-  expect_bill(supplied(), manifest, printed(0, """
+  expect run_main("bill t.csv m.csv", manifest: manifest) == printed(0, """
     line,customer,parcel,rows,weight,size,area,total,why
     billed,Acme,P1,2 6,0.00,18.00,7.00,25.00,W1; S4; A5
     billed,"Bolt, Nut and Co",P2,3,4.50,6.00,8.04,18.54,W3; S2; A6
@@ -446,7 +422,7 @@ test "a bill has each parcel once, and then the sums" with scenarios {
     customer,Acme,,,0.00,18.00,7.00,25.00,2 billed; 0 held
     customer,"Bolt, Nut and Co",,,4.50,6.00,11.54,22.04,2 billed; 0 held
     all,,,,4.50,24.00,18.54,47.04,4 billed; 0 held
-    """))
+    """)
 }
 
 test "a bad parcel is held, and the rest of the day is billed" with scenarios {
@@ -464,7 +440,7 @@ test "a bad parcel is held, and the rest of the day is billed" with scenarios {
     "P6,Acme,8100,1,271x10x10",
     "P7,Bolt,0500,1,10x10x10",
   ])
-  expect_bill(supplied(), manifest, printed(1, """
+  expect run_main("bill t.csv m.csv", manifest: manifest) == printed(1, """
     line,customer,parcel,rows,weight,size,area,total,why
     billed,Acme,P1,2,12.00,0.00,0.00,12.00,W4; S1; A1
     held,Acme,P2,3,,,,,row 3: bad kg
@@ -479,64 +455,34 @@ test "a bad parcel is held, and the rest of the day is billed" with scenarios {
     customer,Bolt,,,0.00,0.00,0.00,0.00,0 billed; 4 held
     customer,Cole,,,0.00,0.00,0.00,0.00,0 billed; 1 held
     all,,,,12.00,0.00,0.00,12.00,1 billed; 8 held
-    """))
+    """)
 }
 
 test "a manifest with no parcels still has its last line" with scenarios {
-  expect_bill(
-    supplied(),
-    manifest_of([]),
-    printed(0, """
-      line,customer,parcel,rows,weight,size,area,total,why
-      all,,,,0.00,0.00,0.00,0.00,0 billed; 0 held
-      """),
-  )
+  expect run_main("bill t.csv m.csv", manifest: manifest_of([])) == printed(0, """
+    line,customer,parcel,rows,weight,size,area,total,why
+    all,,,,0.00,0.00,0.00,0.00,0 billed; 0 held
+    """)
 }
 
 test "a manifest that lacks a column is refused" with scenarios {
-  expect_bill(
-    supplied(),
-    "parcel,to,kg,cm\nP1,3000,1,10x10x10\n",
-    refused(2, "m.csv: the header lacks the column \"customer\""),
-  )
+  expect run_main("bill t.csv m.csv", manifest: "parcel,to,kg,cm\nP1,3000,1,10x10x10\n")
+    == refused(2, "m.csv: the header lacks the column \"customer\"")
 }
 
 test "a manifest that's missing, or is cut off in a cell, gives no part of a bill" with scenarios {
-  expect_run(supplied(), "bill t.csv m.csv", refused(2, "\"m.csv\": no such file or folder"))
-  expect_bill(
-    supplied(),
-    manifest_of(["P1,Acme,3000,1,1x1x1", "P2,\"Bolt, Nut"]),
-    refused(2, "m.csv: a quote isn't closed, on line 3"),
-  )
+  expect run_main("bill t.csv m.csv") == refused(2, "\"m.csv\": no such file or folder")
+  cut_off = manifest_of(["P1,Acme,3000,1,1x1x1", "P2,\"Bolt, Nut"])
+  expect run_main("bill t.csv m.csv", manifest: cut_off)
+    == refused(2, "m.csv: a quote isn't closed, on line 3")
 }
 
 test "an error in the old lookup gives no part of a bill" with scenarios {
   Legacy.zone_for.answer_next(some("LOCAL"))
   Legacy.zone_for.answer_next(glue.LibraryError { message: "KeyError" })
-  expect_bill(
-    supplied(),
-    manifest_of(["P1,Acme,1000,1,1x1x1", "P2,Acme,3000,1,1x1x1"]),
-    refused(3, "the old code failed: KeyError"),
-  )
-}
-
-// Runs `bill` as above, with `other` in the file last.csv.
-fn expect_bill_against(
-  against: Str,
-  tariff: Str,
-  rows: [Str],
-  expected: CommandResult,
-  other: Str = "",
-) {
-  manifest = manifest_of(rows)
-  scenarios.run(
-    main,
-    autostart: false,
-    files: [("t.csv", tariff), ("m.csv", manifest), ("last.csv", other)],
-    () => {
-      expect run_command("bill t.csv m.csv --against {against}") == expected
-    },
-  )
+  manifest = manifest_of(["P1,Acme,1000,1,1x1x1", "P2,Acme,3000,1,1x1x1"])
+  expect run_main("bill t.csv m.csv", manifest: manifest)
+    == refused(3, "the old code failed: KeyError")
 }
 
 test "a bill against the old code shows what an edit is worth" with scenarios {
@@ -547,7 +493,8 @@ test "a bill against the old code shows what an edit is worth" with scenarios {
     "P1,Acme,8100,21.000,10x10x10",
     "P4,Acme,2000,25,121x10x10",
   ]
-  expect_bill_against("old", edited("4.50", "3.00").replace("8.04", "8.50"), rows, printed(0, """
+  tariff = edited("4.50", "3.00").replace("8.04", "8.50")
+  expect run_main("bill t.csv m.csv --against old", tariff, manifest_of(rows)) == printed(0, """
     line,customer,parcel,rows,weight,size,area,total,was,change,why
     billed,Acme,P1,2 5,3.00,0.00,8.50,11.50,12.54,-1.04,W3; S1; A6
     billed,Bolt,P2,3,0.00,0.00,0.00,0.00,0.00,0.00,W1; S1; A1
@@ -556,7 +503,7 @@ test "a bill against the old code shows what an edit is worth" with scenarios {
     customer,Acme,,,6.00,6.00,8.50,20.50,23.04,-2.54,2 billed; 0 held
     customer,Bolt,,,12.00,0.00,8.50,20.50,20.04,0.46,2 billed; 0 held
     all,,,,18.00,6.00,17.00,41.00,43.08,-2.08,4 billed; 0 held
-    """))
+    """)
 }
 
 test "a parcel in a gap or a conflict is held, though the old code has a price" with scenarios {
@@ -564,14 +511,14 @@ test "a parcel in a gap or a conflict is held, though the old code has a price" 
   rows: List<Str> = [
     "P1,Acme,3000,50.5,10x10x10", "P2,Acme,3000,31.5,10x10x10", "P3,Acme,1500,31.5,10x10x10",
   ]
-  expect_bill_against("old", tariff, rows, printed(1, """
+  expect run_main("bill t.csv m.csv --against old", tariff, manifest_of(rows)) == printed(1, """
     line,customer,parcel,rows,weight,size,area,total,was,change,why
     held,Acme,P1,2,,,,,,,no rule for the weight surcharge fits
     held,Acme,P2,3,,,,,,,"two rules for the weight surcharge conflict: W3 (row 4) charges 4.50, and W4 (row 5) charges 12.00"
     billed,Acme,P3,4,12.00,0.00,0.00,12.00,12.00,0.00,W4; S1; A1
     customer,Acme,,,12.00,0.00,0.00,12.00,12.00,0.00,1 billed; 2 held
     all,,,,12.00,0.00,0.00,12.00,12.00,0.00,1 billed; 2 held
-    """))
+    """)
 }
 
 test "the other table may list other surcharges, and may stop a quote" with scenarios {
@@ -589,37 +536,37 @@ test "the other table may list other surcharges, and may stop a quote" with scen
     customer,Bolt,,,0.00,0.40,0.00,18.00,18.40,18.00,0.40,1 billed; 0 held
     all,,,,3.50,1.20,25.00,18.00,47.70,21.50,0.80,3 billed; 0 held; 1 not compared
     """)
-  expect_bill_against("last.csv", tariff, rows, expected, other: edited("over 50", "over 51"))
+  last = edited("over 50", "over 51")
+  answer =
+    run_main("bill t.csv m.csv --against last.csv", tariff, manifest_of(rows), [("last.csv", last)])
+  expect answer == expected
 }
 
 test "a cut of less than a whole unit keeps its sign" with scenarios {
-  expect_bill_against("old", edited("7.00", "6.50"), ["P1,Acme,8100,1,1x1x1"], printed(0, """
-    line,customer,parcel,rows,weight,size,area,total,was,change,why
-    billed,Acme,P1,2,0.00,0.00,6.50,6.50,7.00,-0.50,W1; S1; A5
-    customer,Acme,,,0.00,0.00,6.50,6.50,7.00,-0.50,1 billed; 0 held
-    all,,,,0.00,0.00,6.50,6.50,7.00,-0.50,1 billed; 0 held
-    """))
+  manifest = manifest_of(["P1,Acme,8100,1,1x1x1"])
+  expect run_main("bill t.csv m.csv --against old", edited("7.00", "6.50"), manifest)
+    == printed(0, """
+      line,customer,parcel,rows,weight,size,area,total,was,change,why
+      billed,Acme,P1,2,0.00,0.00,6.50,6.50,7.00,-0.50,W1; S1; A5
+      customer,Acme,,,0.00,0.00,6.50,6.50,7.00,-0.50,1 billed; 0 held
+      all,,,,0.00,0.00,6.50,6.50,7.00,-0.50,1 billed; 0 held
+      """)
 }
 
 test "a mistake in the other table is refused under that table's name" with scenarios {
   problem = "row 14, surcharge: \"aera\" isn't listed. Row 18 lists weight; size; area"
-  expect_bill_against(
-    "last.csv",
-    supplied(),
-    ["P1,Acme,3000,1,10x10x10"],
-    refused(2, "last.csv: {problem}"),
-    other: edited("A3,area", "A3,aera"),
+  answer = run_main(
+    "bill t.csv m.csv --against last.csv",
+    manifest: manifest_of(["P1,Acme,3000,1,10x10x10"]),
+    files: [("last.csv", edited("A3,area", "A3,aera"))],
   )
+  expect answer == refused(2, "last.csv: {problem}")
 }
 
 test "an error in the old prices gives no part of a bill" with scenarios {
   Legacy.invoices.answer_next(glue.LibraryError { message: "KeyError" })
-  expect_bill_against(
-    "old",
-    supplied(),
-    ["P1,Acme,3000,1,1x1x1"],
-    refused(3, "the old code failed: KeyError"),
-  )
+  expect run_main("bill t.csv m.csv --against old", manifest: manifest_of(["P1,Acme,3000,1,1x1x1"]))
+    == refused(3, "the old code failed: KeyError")
 }
 
 const monday = """
@@ -635,23 +582,10 @@ const tuesday = """
   08:12,21,130x20x20,8100,ACME,P4
   """
 
-// Runs `bill t.csv` with these further arguments, among these files.
-fn expect_week(
-  arguments: Str,
-  files: [(Str, Str)],
-  expected: CommandResult,
-  tariff: Str = supplied(),
-) {
-  scenarios.run(main, autostart: false, files: [("t.csv", tariff)], () => {
-    for (name, text) in files { scenarios.write_file(name, text) }
-    expect run_command("bill t.csv {arguments}") == expected
-  })
-}
-
 const two_days: List<(Str, Str)> = [("mon.csv", monday), ("tue.csv", tuesday)]
 
 test "several manifests make one bill, with one line of sums for each customer" with scenarios {
-  expect_week("mon.csv tue.csv", two_days, printed(0, """
+  expect run_main("bill t.csv mon.csv tue.csv", files: two_days) == printed(0, """
     line,customer,parcel,rows,weight,size,area,total,why
     billed,Acme,P1,mon.csv:2 mon.csv:4,0.00,18.00,7.00,25.00,W1; S4; A5
     billed,Bolt,P2,mon.csv:3,4.50,0.00,0.00,4.50,W3; S1; A1
@@ -661,11 +595,11 @@ test "several manifests make one bill, with one line of sums for each customer" 
     customer,Bolt,,,4.50,0.00,0.00,4.50,1 billed; 0 held
     customer,Cole,,,0.00,0.00,0.00,0.00,1 billed; 0 held
     all,,,,9.00,24.00,15.04,48.04,4 billed; 0 held
-    """))
+    """)
 }
 
 test "the manifests come in the order given, and the first spelling is kept" with scenarios {
-  expect_week("tue.csv mon.csv", two_days, printed(0, """
+  expect run_main("bill t.csv tue.csv mon.csv", files: two_days) == printed(0, """
     line,customer,parcel,rows,weight,size,area,total,why
     billed,Cole,P3,tue.csv:2,0.00,0.00,0.00,0.00,W1; S1; A1
     billed,ACME,P4,tue.csv:3,4.50,6.00,8.04,18.54,W3; S2; A6
@@ -675,7 +609,7 @@ test "the manifests come in the order given, and the first spelling is kept" wit
     customer,ACME,,,4.50,24.00,15.04,43.54,2 billed; 0 held
     customer,Bolt,,,4.50,0.00,0.00,4.50,1 billed; 0 held
     all,,,,9.00,24.00,15.04,48.04,4 billed; 0 held
-    """))
+    """)
 }
 
 test "a bad cell's reason names its manifest, and a day may have no parcels" with scenarios {
@@ -689,7 +623,7 @@ test "a bad cell's reason names its manifest, and a day may have no parcels" wit
     "P7,Bolt,3000,2,10x10x10",
   ])
   files: List<(Str, Str)> = [("mon.csv", mon), ("tue.csv", tue), ("wed.csv", wed)]
-  expect_week("mon.csv tue.csv wed.csv", files, printed(1, """
+  expect run_main("bill t.csv mon.csv tue.csv wed.csv", files: files) == printed(1, """
     line,customer,parcel,rows,weight,size,area,total,why
     billed,Acme,P1,mon.csv:2,0.00,0.00,3.50,3.50,W1; S1; A3
     held,Bolt,P2,mon.csv:3,,,,,"the old lookup gives the unknown zone ""FIELDPOST"" for 9950"
@@ -699,7 +633,7 @@ test "a bad cell's reason names its manifest, and a day may have no parcels" wit
     customer,Acme,,,0.00,0.00,3.50,3.50,1 billed; 1 held
     customer,Bolt,,,25.00,0.00,0.00,25.00,1 billed; 2 held
     all,,,,25.00,0.00,3.50,28.50,2 billed; 3 held
-    """))
+    """)
 }
 
 test "the old code prices every manifest's parcels" with scenarios {
@@ -715,13 +649,13 @@ test "the old code prices every manifest's parcels" with scenarios {
     all,,,,8.50,24.00,15.54,48.04,48.04,0.00,4 billed; 0 held
     """)
   tariff = edited("4.50", "4.25").replace("8.04", "8.54")
-  expect_week("mon.csv tue.csv --against old", two_days, expected, tariff)
+  expect run_main("bill t.csv mon.csv tue.csv --against old", tariff, files: two_days) == expected
 }
 
 test "another table prices every manifest's parcels" with scenarios {
   last = edited("7.00", "6.00").lines().filter(row => not row.starts_with("A6,")).join("\n")
   files: List<(Str, Str)> = [("mon.csv", monday), ("tue.csv", tuesday), ("last.csv", last)]
-  expect_week("mon.csv tue.csv --against last.csv", files, printed(0, """
+  expect run_main("bill t.csv mon.csv tue.csv --against last.csv", files: files) == printed(0, """
     line,customer,parcel,rows,weight,size,area,total,was,change,why
     billed,Acme,P1,mon.csv:2 mon.csv:4,0.00,18.00,7.00,25.00,24.00,1.00,W1; S4; A5
     billed,Bolt,P2,mon.csv:3,4.50,0.00,0.00,4.50,4.50,0.00,W3; S1; A1
@@ -731,12 +665,12 @@ test "another table prices every manifest's parcels" with scenarios {
     customer,Bolt,,,4.50,0.00,0.00,4.50,4.50,0.00,1 billed; 0 held
     customer,Cole,,,0.00,0.00,0.00,0.00,0.00,0.00,1 billed; 0 held
     all,,,,9.00,24.00,15.04,48.04,28.50,1.00,4 billed; 0 held; 1 not compared
-    """))
+    """)
 }
 
 test "a bill's only manifest goes unnamed" with scenarios {
   tue = "{tuesday}\n08:15,1,10x10x10,300,Cole,P5\n"
-  expect_week("tue.csv", [("tue.csv", tue)], printed(1, """
+  expect run_main("bill t.csv tue.csv", files: [("tue.csv", tue)]) == printed(1, """
     line,customer,parcel,rows,weight,size,area,total,why
     billed,Cole,P3,2,0.00,0.00,0.00,0.00,W1; S1; A1
     billed,ACME,P4,3,4.50,6.00,8.04,18.54,W3; S2; A6
@@ -744,7 +678,7 @@ test "a bill's only manifest goes unnamed" with scenarios {
     customer,Cole,,,0.00,0.00,0.00,0.00,1 billed; 1 held
     customer,ACME,,,4.50,6.00,8.04,18.54,1 billed; 0 held
     all,,,,4.50,6.00,8.04,18.54,2 billed; 1 held
-    """))
+    """)
 }
 
 test "the first refused manifest is named, and there's no part of a bill" with scenarios {
@@ -752,15 +686,13 @@ test "the first refused manifest is named, and there's no part of a bill" with s
   files: List<(Str, Str)> = [("mon.csv", monday), ("tue.csv", tue)]
   lacking = refused(2, "tue.csv: the header lacks the column \"kg\"")
   missing = refused(2, "\"wed.csv\": no such file or folder")
-  expect_week("mon.csv tue.csv wed.csv", files, lacking)
-  expect_week("mon.csv wed.csv tue.csv", files, missing)
+  expect run_main("bill t.csv mon.csv tue.csv wed.csv", files: files) == lacking
+  expect run_main("bill t.csv mon.csv wed.csv tue.csv", files: files) == missing
 }
 
 test "a bill needs a manifest" with scenarios {
-  scenarios.run(main, autostart: false, files: [("t.csv", supplied())], () => {
-    answer = run_command(each("bill t.csv", "bill t.csv --against old"))
-    expect answer.exit_code == 2 and answer.stdout == "" and answer.stderr.contains("MANIFEST")
-  })
+  answer = run_main(each("bill t.csv", "bill t.csv --against old"))
+  expect answer.exit_code == 2 and answer.stdout == "" and answer.stderr.contains("MANIFEST")
 }
 
 test "a parcel in two manifests has one line, and is never billed twice" with scenarios {
@@ -778,7 +710,8 @@ test "a parcel in two manifests has one line, and is never billed twice" with sc
     "p1,ACME,8100,2.50,20x20x210",
     ",Bolt,8100,1,1x1x1",
   ])
-  expect_week("mon.csv tue.csv", [("mon.csv", mon), ("tue.csv", tue)], printed(1, """
+  answer = run_main("bill t.csv mon.csv tue.csv", files: [("mon.csv", mon), ("tue.csv", tue)])
+  expect answer == printed(1, """
     line,customer,parcel,rows,weight,size,area,total,why
     billed,Acme,P1,mon.csv:2 tue.csv:5,0.00,18.00,7.00,25.00,W1; S4; A5
     held,Acme,P2,mon.csv:3 tue.csv:4,,,,,its rows disagree
@@ -789,7 +722,7 @@ test "a parcel in two manifests has one line, and is never billed twice" with sc
     customer,Acme,,,0.00,18.00,7.00,25.00,1 billed; 3 held
     customer,Bolt,,,0.00,0.00,0.00,0.00,0 billed; 2 held
     all,,,,0.00,18.00,7.00,25.00,1 billed; 5 held
-    """))
+    """)
 }
 
 test "parcel numbers and customers are each matched by their own rule" with scenarios {
@@ -802,7 +735,8 @@ test "parcel numbers and customers are each matched by their own rule" with scen
     "P3,O’Neil,3000,21,30x30x30",
     "P²,O’Neil,7000,3,10x10x10",
   ])
-  expect_week("mon.csv tue.csv", [("mon.csv", mon), ("tue.csv", tue)], printed(1, """
+  answer = run_main("bill t.csv mon.csv tue.csv", files: [("mon.csv", mon), ("tue.csv", tue)])
+  expect answer == printed(1, """
     line,customer,parcel,rows,weight,size,area,total,why
     billed,Acme,Groß1,mon.csv:2 tue.csv:2,0.00,18.00,7.00,25.00,W1; S4; A5
     held,Acme,P2,mon.csv:3 tue.csv:3,,,,,mon.csv row 3: bad kg
@@ -812,28 +746,29 @@ test "parcel numbers and customers are each matched by their own rule" with scen
     customer,O'Neil,,,0.00,0.00,0.00,0.00,0 billed; 1 held
     customer,O’Neil,,,0.00,0.00,3.50,3.50,1 billed; 0 held
     all,,,,0.00,18.00,10.50,28.50,2 billed; 2 held
-    """))
+    """)
 }
 
 test "a manifest that's named twice changes no amount or count" with scenarios {
   mon = manifest_of(["P1,Acme,8100,1,1x1x1", ",Acme,8100,1,1x1x1"])
-  expect_week("mon.csv mon.csv", [("mon.csv", mon)], printed(1, """
+  expect run_main("bill t.csv mon.csv mon.csv", files: [("mon.csv", mon)]) == printed(1, """
     line,customer,parcel,rows,weight,size,area,total,why
     billed,Acme,P1,mon.csv:2 mon.csv:2,0.00,0.00,7.00,7.00,W1; S1; A5
     held,Acme,,mon.csv:3 mon.csv:3,,,,,mon.csv row 3: bad parcel
     customer,Acme,,,0.00,0.00,7.00,7.00,1 billed; 1 held
     all,,,,0.00,0.00,7.00,7.00,1 billed; 1 held
-    """))
+    """)
 }
 
 test "a manifest is named as it was typed, and a copy of it bills nothing more" with scenarios {
   mon = manifest_of(["P1,Acme,8100,1,1x1x1"])
-  expect_week("./Mon.csv mon,2.csv", [("Mon.csv", mon), ("mon,2.csv", mon)], printed(0, """
+  answer = run_main("bill t.csv ./Mon.csv mon,2.csv", files: [("Mon.csv", mon), ("mon,2.csv", mon)])
+  expect answer == printed(0, """
     line,customer,parcel,rows,weight,size,area,total,why
     billed,Acme,P1,"./Mon.csv:2 mon,2.csv:2",0.00,0.00,7.00,7.00,W1; S1; A5
     customer,Acme,,,0.00,0.00,7.00,7.00,1 billed; 0 held
     all,,,,0.00,0.00,7.00,7.00,1 billed; 0 held
-    """))
+    """)
 }
 
 fn stray_mark(file: Str, row: Int) -> CommandResult {
@@ -850,12 +785,12 @@ test "ditto marks in a manifest can't hide a scan" with scenarios {
     P2,Acme,8100,1,1x1x1,"
     P3,Acme,8100,60,1x1x1,"
     """
-  expect_bill(supplied(), manifest, stray_mark("m.csv", 2))
+  expect run_main("bill t.csv m.csv", manifest: manifest) == stray_mark("m.csv", 2)
 }
 
 test "ditto marks in a table can't hide a rule from any command" with scenarios {
   tariff = edited("Ferry for a heavy parcel", "\"\nA7,area,island,over 50,any,any,15.00,\"")
-  for command in commands { expect_run(tariff, command, stray_mark("t.csv", 17)) }
+  for command in commands { expect run_main(command, tariff) == stray_mark("t.csv", 17) }
 }
 
 test "a cell may have a line break, or four commas" with scenarios {
@@ -865,13 +800,13 @@ test "a cell may have a line break, or four commas" with scenarios {
     then the back door"
     P3,Acme,8100,60,1x1x1,"a, b, c, d, e"
     """
-  expect_bill(supplied(), manifest, printed(0, """
+  expect run_main("bill t.csv m.csv", manifest: manifest) == printed(0, """
     line,customer,parcel,rows,weight,size,area,total,why
     billed,Acme,P2,2,0.00,0.00,7.00,7.00,W1; S1; A5
     billed,Acme,P3,3,25.00,0.00,8.04,33.04,W5; S1; A6
     customer,Acme,,,25.00,0.00,15.04,40.04,2 billed; 0 held
     all,,,,25.00,0.00,15.04,40.04,2 billed; 0 held
-    """))
+    """)
 }
 
 // Each mark has a row and a column, which wrap around to fit the file.
@@ -892,12 +827,9 @@ test "no two lone quotation marks make one row out of several, in any file" (
   commas_between = (bottom - top) * (width - 1) + closing - opening
   marked = rows.map(cells => cells.join(",")).join(each("\n", "\r\n"))
 
-  scenarios.run(main, autostart: false, files: files.map(x => (x.0, x.1.bytes)), () => {
-    scenarios.write_file(name, marked)
-    answer = run_command("bill t.csv m.csv --against last.csv")
-    expect answer.exit_code == 2 and answer.stdout == "" and answer.stderr.contains(" {name}: ")
-    if commas_between >= 4 { expect answer == stray_mark(name, top + 1) }
-  })
+  answer = run_main("bill t.csv m.csv --against last.csv", files: files + [(name, marked)])
+  expect answer.exit_code == 2 and answer.stdout == "" and answer.stderr.contains(" {name}: ")
+  if commas_between >= 4 { expect answer == stray_mark(name, top + 1) }
 }
 
 test "nobody is billed for a customer whose name only resembles theirs" with scenarios {
@@ -911,7 +843,7 @@ test "nobody is billed for a customer whose name only resembles theirs" with sce
     "P7,Weiß,3000,1,1x1x1",
     "P7,Weiss,3000,1,1x1x1",
   ])
-  expect_bill(supplied(), manifest, printed(1, """
+  expect run_main("bill t.csv m.csv", manifest: manifest) == printed(1, """
     line,customer,parcel,rows,weight,size,area,total,why
     billed,Ilık,P1,2,0.00,0.00,7.00,7.00,W1; S1; A5
     billed,İlik,P2,3,25.00,0.00,8.04,33.04,W5; S1; A6
@@ -925,7 +857,7 @@ test "nobody is billed for a customer whose name only resembles theirs" with sce
     customer,Weiß,,,4.50,0.00,7.00,11.50,2 billed; 1 held
     customer,Weiss,,,25.00,0.00,11.54,36.54,2 billed; 0 held
     all,,,,54.50,0.00,33.58,88.08,6 billed; 1 held
-    """))
+    """)
 }
 
 test "a row with the wrong number of cells only holds its own parcel" with scenarios {
@@ -933,7 +865,8 @@ test "a row with the wrong number of cells only holds its own parcel" with scena
     "P1,Acme,8100,2.5,210x20x20", "P2,Acme,81", "P3,Bolt,8100,2,5,10x10x10", "End of day",
   ])
   tue = manifest_of(["P2,Acme,8100,1,10x10x10", ",,", "P4,Bolt,3000,21,30x30x30", ",Bolt"])
-  expect_week("mon.csv tue.csv", [("mon.csv", mon), ("tue.csv", tue)], printed(1, """
+  answer = run_main("bill t.csv mon.csv tue.csv", files: [("mon.csv", mon), ("tue.csv", tue)])
+  expect answer == printed(1, """
     line,customer,parcel,rows,weight,size,area,total,why
     billed,Acme,P1,mon.csv:2,0.00,18.00,7.00,25.00,W1; S4; A5
     held,Acme,P2,mon.csv:3 tue.csv:2,,,,,mon.csv row 3: wrong number of cells
@@ -944,5 +877,5 @@ test "a row with the wrong number of cells only holds its own parcel" with scena
     customer,Acme,,,0.00,18.00,7.00,25.00,1 billed; 1 held
     customer,Bolt,,,4.50,0.00,0.00,4.50,1 billed; 2 held
     all,,,,4.50,18.00,7.00,29.50,2 billed; 4 held
-    """))
+    """)
 }
