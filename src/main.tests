@@ -2,7 +2,7 @@
 import server/scenarios { CommandResult, run_command }
 import ./legacy { Legacy }
 import ./parcels { Parcel, Postcode }
-import ./samples { edited, header, manifest_of, supplied, table_of, without_rules_for }
+import ./samples { edited, manifest_of, supplied, table_header, table_of, without_rules_for }
 
 // Runs a command line, with the table in t.csv, any manifest in m.csv, and these other files.
 fn run_main(
@@ -199,7 +199,7 @@ test "a quote has a line for each listed surcharge and one total, or the table i
 }
 
 test "the list's place and order don't change a quote's lines" with scenarios {
-  tariff = header
+  tariff = table_header
     + "Surcharges,Road  Toll;AREA ; size;weight,,,,,,Agreed for this year\n"
     + supplied().lines()[1..17].join("\n")
     + "\nT1,road toll,any,any,any,any,0.40,Motorway toll\n"

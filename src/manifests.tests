@@ -1,13 +1,12 @@
 import cli
-
-const header = "parcel,customer,to,kg,cm\n"
+import ./samples { manifest_header, manifest_of }
 
 fn parse(text: Str) -> List<Scan> {
   var reader = Reader()
   reader.parse(text)
 }
 
-fn reading_of(row: Str) -> Reading { parse(header + row)[0].reading }
+fn reading_of(row: Str) -> Reading { parse(manifest_of([row]))[0].reading }
 
 fn expect_refused(text: Str, problem: Str) {
   expect parse(text) fails InvalidManifest(e) and e.problem == problem
@@ -22,23 +21,23 @@ test "the columns come in any order and capitals, among others that may share a 
 }
 
 test "rows are numbered as in a spreadsheet, and blank ones of any length are skipped" {
-  text = ",,\n{header}\nP1,\"Two\nlines\",,,\n,,,,\n  \n,\u{200b},,,,,,\nP2,,,,"
+  text = ",,\n{manifest_header}\nP1,\"Two\nlines\",,,\n,,,,\n  \n,\u{200b},,,,,,\nP2,,,,"
   expect parse(text).map(scan => scan.row.number) == [4, 8]
 }
 
 test "a row with only another column filled in is a scan" {
-  expect parse("time,{header}08:01,,,,,")
+  expect parse("time,{manifest_header}08:01,,,,,")
     == [Scan { row: Row { number: 2 }, parcel: "", customer: "", reading: :bad(:cell(:parcel)) }]
 }
 
 test "parcels and customers each keep their own first spelling" {
-  scans = parse("{header}p1,P1,,,\nP1,p1,,,\n\u{200b},\u{ad},3000,,")
+  scans = parse(manifest_of(["p1,P1,,,", "P1,p1,,,", "\u{200b},\u{ad},3000,,"]))
   expect scans.map(scan => "{scan.parcel}/{scan.customer}") == ["p1/P1", "p1/P1", "/"]
 }
 
 test "each manifest has its own header and row numbers, but a name keeps its first spelling" {
   var reader = Reader()
-  monday = reader.parse("{header}p1,Acme,,,", "mon.csv")
+  monday = reader.parse(manifest_of(["p1,Acme,,,"]), "mon.csv")
   tuesday = reader.parse("\ncustomer,cm,kg,to,parcel\nACME,,,,P1\nBolt,,,,P2", "tue.csv")
   expect (monday + tuesday).map(scan => (scan.row, "{scan.parcel}/{scan.customer}")) == [
     (Row { manifest: "mon.csv", number: 2 }, "p1/Acme"),
@@ -90,8 +89,11 @@ test "such a row's parcel and customer are in their usual places, or else blank"
 
 test "such a row is refused if it has a line break, unless it's blank" {
   row = each("P2,\"Two\nlines\",3000", "P2,Acme,3000,1,\"\r\n\",Bolt,3000,1,1x1x1")
-  expect_refused(header + row, "a row has a different number of cells than the header, on line 2")
-  expect parse("{header}\"\n\",").is_empty()
+  expect_refused(
+    manifest_of([row]),
+    "a row has a different number of cells than the header, on line 2",
+  )
+  expect parse(manifest_of(["\"\n\","])).is_empty()
 }
 
 test "a cell that may hide rows is reported first, then the header, and then such a row" {
@@ -100,7 +102,7 @@ test "a cell that may hide rows is reported first, then the header, and then suc
     and e.problem.starts_with("row 3: a cell has a line break")
   expect_refused("parcel,to,kg,cm\n{miscounted}", `the header lacks the column "customer"`)
   expect_refused(
-    header + "\n".repeat(1000) + miscounted + "\"never closed",
+    manifest_header + "\n".repeat(1000) + miscounted + "\"never closed",
     "a row has a different number of cells than the header, on line 1002",
   )
 }
@@ -112,7 +114,7 @@ test "a last cell that's cut short but readable is trusted" {
 
 test "a manifest that isn't well-formed CSV is refused" {
   row = each("P2,\"Acme,3000,1,1x1x1", "P\"2,,,,")
-  expect parse("{header}P1,Acme,3000,1,1x1x1\n{row}\n") fails InvalidManifest(e)
+  expect parse(manifest_of(["P1,Acme,3000,1,1x1x1", row, ""])) fails InvalidManifest(e)
     and e.problem.contains("line 3")
 }
 
@@ -139,7 +141,7 @@ const letters: List<(Str, Str, Str)> = [
 ]
 
 test "two names of up to three letters are one exactly when their letters are the same" {
-  var text: Text = header, expected = List<(Text, Text)>()
+  var text: Text = manifest_header, expected = List<(Text, Text)>()
   var customers = Map<Text, Text>(), numbers = Map<Text, Text>()
   for a in letters[1..] {
     for b in letters {

@@ -5,11 +5,11 @@ import ./tariffs
 
 const supplied_bytes: [u8] = embed "../tariff.csv"
 
-pub const header = "rule,surcharge,zones,weight_kg,length_cm,size_cm,price,reason\n"
+pub const table_header = "rule,surcharge,zones,weight_kg,length_cm,size_cm,price,reason\n"
 
 // Returns a table of these rules, with the list of these surcharges last.
 pub fn table_of(surcharges: Str, rules: Str) -> Text {
-  "{header}{rules}\nsurcharges,{surcharges},,,,,,\n"
+  "{table_header}{rules}\nsurcharges,{surcharges},,,,,,\n"
 }
 
 pub fn supplied() -> Text {
@@ -27,7 +27,9 @@ pub fn without_rules_for(surcharge: Str) -> Text {
   supplied().lines().filter(row => not row.contains(",{surcharge},")).join("\n")
 }
 
-pub fn manifest_of(rows: [Str]) -> Text { "parcel,customer,to,kg,cm\n" + rows.join("\n") }
+pub const manifest_header = "parcel,customer,to,kg,cm\n"
+
+pub fn manifest_of(rows: [Str]) -> Text { manifest_header + rows.join("\n") }
 
 // Returns the billed and held lines for a manifest with these rows.
 pub fn lines_of(rows: [Str], tariff: Str = supplied()) -> List<billing.Line> {

@@ -1,7 +1,7 @@
 import ./legacy { Legacy }
 import ./parcels { Parcel, Postcode }
 import ./regions { Shipment }
-import ./samples { edited, header, supplied, table_of }
+import ./samples { edited, supplied, table_header, table_of }
 import ./quotes
 import ./zones { Zone }
 
@@ -52,29 +52,30 @@ test "a surcharge isn't paid twice for being spelled two ways" (shipment: Shipme
 }
 
 test "a mistake is reported with its place" {
-  expect problem(header + "A,fuel,any,any,any,any,1,\na,fuel,any,any,any,any,1,")
+  expect problem(table_header + "A,fuel,any,any,any,any,1,\na,fuel,any,any,any,any,1,")
     == "row 3, rule: row 2 already has the name \"a\""
-  expect problem(header + "A, ,any,any,any,any,1,") == "row 2, surcharge: it needs a name"
-  expect problem(header + " ,fuel,any,any,any,any,1,") == "row 2, rule: it needs a name"
-  expect problem(header + "A,\u{430}rea,any,any,any,any,1,").starts_with("row 2, surcharge: ")
-  expect problem(header + "A,fuel,moon,any,any,any,1,").starts_with("row 2, zones: ")
-  expect problem(header + "A,fuel,any,any,,any,1,").starts_with("row 2, length_cm: ")
-  expect problem(header + "A,fuel,any,any,any,any,{each("", "-1", "1.005", "1000000001")},")
+  expect problem(table_header + "A, ,any,any,any,any,1,") == "row 2, surcharge: it needs a name"
+  expect problem(table_header + " ,fuel,any,any,any,any,1,") == "row 2, rule: it needs a name"
+  expect problem(table_header + "A,\u{430}rea,any,any,any,any,1,").starts_with("row 2, surcharge: ")
+  expect problem(table_header + "A,fuel,moon,any,any,any,1,").starts_with("row 2, zones: ")
+  expect problem(table_header + "A,fuel,any,any,,any,1,").starts_with("row 2, length_cm: ")
+  expect problem(table_header + "A,fuel,any,any,any,any,{each("", "-1", "1.005", "1000000001")},")
     .starts_with("row 2, price: ")
 }
 
 test "a rule that could never apply is refused" {
   conditions = each("over 30 under 20,any,any", "over 70,any,any", "any,from 200,up to 201")
-  expect problem(header + "A,fuel,any,{conditions},1,")
+  expect problem(table_header + "A,fuel,any,{conditions},1,")
     == "row 2: no parcel can meet all its conditions"
 }
 
 test "a table with the wrong shape is refused" {
-  expect problem(header) == "the table has no rules"
-  expect problem(header + "surcharges,fuel,,,,,,")
+  expect problem(table_header) == "the table has no rules"
+  expect problem(table_header + "surcharges,fuel,,,,,,")
     == "row 2, surcharge: the table has no rules for \"fuel\", which is listed"
-  expect problem(each("", "rule,price\n", "color," + header)).starts_with("the first row has to")
-  expect problem(header + "A,fuel,any,any,any,any,4,50,").contains("line 2")
+  expect problem(each("", "rule,price\n", "color," + table_header))
+    .starts_with("the first row has to")
+  expect problem(table_header + "A,fuel,any,any,any,any,4,50,").contains("line 2")
 }
 
 const supplied_list = "surcharges,weight; size; area,,,,,,"
@@ -154,7 +155,7 @@ test "the row to add fits the table's columns, and names that have its separator
 }
 
 fn rules_for(names: [Text]) -> Text {
-  var text: Text = header
+  var text: Text = table_header
   for at, name in names {
     csv.add_exact_row(edit text, ["R{at}", name, "any", "any", "any", "any", "1", ""], ',')
   }
