@@ -54,10 +54,9 @@ These are the ones that neither SPEC.md nor README.md gives.
 - Blank rows may come before the header, and other columns may share a name.
 - A row that only has something in another column, such as a time or a footer, is a scan. It's held
   for its parcel number.
-- Control characters count as invisible, and any kind of space as a space. A parcel, a customer or a
-  row with nothing else in it is blank. How an accent was typed doesn't count, and a parcel number's
-  capitals pair up as in a surcharge's name. In a customer's name, an i or I with a dot added as an
-  accent is İ.
+- Control characters count as invisible. A parcel, a customer or a row with only spaces and
+  invisible characters is blank. How an accent was typed doesn't count. In a customer's name, an i
+  or I with a dot added as an accent is İ.
 
 ### Bills
 - A customer is spelled as on the first row of any manifest that names them, even one that's a
