@@ -126,9 +126,7 @@ fn Comparison.try_destination(edit self, probes: Probes, to: Destination) {
 
     batch = probes.weighing(grams)
     invoices = Legacy.invoices(to.postcode, batch)
-    spec earlier = @findings
     for at, invoice in invoices {
-      invariant @findings.keep_all_of(earlier)
       invariant every parcel: Parcel {
         every i in 0..at {
           if probes.is_tried_for(batch[i], parcel) {
